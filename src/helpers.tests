@@ -1,5 +1,7 @@
 // Short ways to write rows and pairs in tests.
+import random
 import ./pairs { Cell, Pair, Row, Value }
+import ./rules { Rules }
 
 // Reads a row such as "A_b". A capital is a typed cell, a small letter is a filled one, and _ is a
 // blank. A and a are the setting's first value.
@@ -18,3 +20,49 @@ pub fn pair(letters: Str) -> Pair {
 }
 
 pub fn pair_set(written: [Str]) -> Set<Pair> { Set.of(written.map(letters => pair(letters))) }
+
+// Every two settings have to differ, and there's one value too few for that. A search has to try
+// nearly every order of the values to find out.
+pub fn pigeonholes(value_count: Size) -> Rules {
+  var rules = Rules { sizes: List.filled(value_count + 1, value_count), forbidden: Set() }
+  for both in pairs.pairs_among(rules.values()) {
+    if both.first.index == both.second.index { rules.forbidden.add(both) }
+  }
+
+  rules
+}
+
+// Makes rules for four settings, where about a third of the pairs are forbidden, so that dead ends
+// are common.
+pub fn random_rules(edit rng: random.Rng) -> Rules {
+  var rules = Rules { sizes: List.filled_by(4, _ => 1 + rng.below(3)), forbidden: Set() }
+  rules.forbidden = pairs.pairs_among(rules.values()).filter(_ => rng.below(3) == 0)
+  rules
+}
+
+pub fn random_row(edit rng: random.Rng, rules: Rules) -> Row {
+  rules.sizes.map(size => match rng.below(6) {
+    0 => Cell.typed(rng.below(size))
+    1 => Cell.filled(rng.below(size))
+    else => Cell.blank
+  })
+}
+
+// Tries every way to fill the blanks, and returns those that have no forbidden pair.
+pub fn all_completions(partial: Row, rules: Rules) -> List<Row> {
+  setting = partial.find(:blank) else {
+    is_forbidden = rules.forbidden.any(both => [both.first, both.second].all(value => {
+      partial[value.setting] is :typed(index) | :filled(index) and index == value.index
+    }))
+
+    return if is_forbidden { [] } else { [partial] }
+  }
+
+  var found = List<Row>(), next = copy partial
+  for index in 0..rules.sizes[setting] {
+    next[setting] = :filled(index)
+    found.append(all_completions(next, rules))
+  }
+
+  found
+}
