@@ -33,6 +33,10 @@ pub fn Pair.between(a: Value, b: Value) -> Pair? {
   if a.setting < b.setting { Pair { first: a, second: b } } else { Pair { first: b, second: a } }
 }
 
+pub fn has_both(pairs: Set<Pair>, a: Value, b: Value) -> Bool {
+  Pair.between(a, b) is some(pair) and pairs.has(pair)
+}
+
 pub fn Cell.index(self) -> Size? {
   match self {
     :blank => none

@@ -38,9 +38,7 @@ pub fn Rules.values(self) -> List<Value> {
   values
 }
 
-pub fn Rules.forbids(self, a: Value, b: Value) -> Bool {
-  Pair.between(a, b) is some(pair) and @forbidden.has(pair)
-}
+pub fn Rules.forbids(self, a: Value, b: Value) -> Bool { pairs.has_both(@forbidden, a, b) }
 
 // Forbidden pairs can pose any graph-coloring problem, so a search that had no limit could freeze
 // the screen for years. This says that it stopped without an answer.
