@@ -1,6 +1,7 @@
 // Short ways to write rows and pairs in tests.
 import random
 import ./pairs { Cell, Pair, Row, Value }
+import ./plan { Plan }
 import ./rules { Rules }
 
 // Reads a row such as "A_b". A capital is a typed cell, a small letter is a filled one, and _ is a
@@ -65,4 +66,22 @@ pub fn all_completions(partial: Row, rules: Rules) -> List<Row> {
   }
 
   found
+}
+
+// A client with three settings, where an iPhone can't pay by UPI.
+pub fn client(rows: [Str] = [], forbidden: [Str] = ["B_A"]) -> Plan {
+  var made = Plan.new()
+  for setting, line in ["Device Pixel iPhone", "Language Telugu Hindi Urdu", "Payment UPI Card"] {
+    names = line.words().list()
+    made.add_setting(names[0])
+    for name in names[1..] { made.add_value(setting, name) }
+  }
+
+  for letters in forbidden { made.forbid(pair(letters)) }
+  for at, letters in rows {
+    made.add_row()
+    for setting, cell in row(letters) { made.set_cell(at, setting, cell) }
+  }
+
+  made
 }

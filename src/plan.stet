@@ -1,0 +1,107 @@
+// All that the tester has entered: the settings and their values, the forbidden pairs and the rows.
+import unicode
+import ./coverage
+import ./fill
+import ./pairs { Cell, Pair, Row, Value, is_allowed }
+import ./rules { Rules }
+
+pub data Setting { name: Text, values: List<Text> }
+
+// Cells and pairs refer to values by position, so only this module may change a plan.
+pub type Plan {
+  pub readonly settings: List<Setting> = [],
+  pub readonly forbidden: Set<Pair> = Set(),
+  pub readonly rows: List<Row> = [],
+}
+
+pub Plan is Equal
+
+pub table BadName | message: Str {
+  blank           | "a name can't be blank"
+  unprintable     | "a name can't have control characters"
+  taken           | "that name is already in use"
+}
+
+// Returns the name without the space around it.
+fn checked_name(typed: Str, others: [Text]) -> Text {
+  name = unicode.trim(typed)
+  if name.is_empty() { fail BadName.blank }
+  if name.chars.any(char => char.is_unsafe_to_print()) { fail BadName.unprintable }
+  key = unicode.name_key(name)
+  if others.any(other => unicode.name_key(other) == key) { fail BadName.taken }
+  name
+}
+
+pub fn Plan.new() -> Plan { Plan {} }
+
+pub fn Plan.rules(self) -> Rules {
+  Rules { sizes: @settings.map(setting => setting.values.size), forbidden: @forbidden }
+}
+
+pub fn Plan.has_value(self, value: Value) -> Bool {
+  value.setting < @settings.size and value.index < @settings[value.setting].values.size
+}
+
+pub fn Plan.name_of(self, value: Value) -> Str { @settings[value.setting].values[value.index] }
+
+pub fn Plan.add_setting(edit self, name: Str) {
+  taken = @settings.map(setting => setting.name)
+  @settings.push(Setting { name: checked_name(name, taken), values: [] })
+  for edit row in @rows { row.push(:blank) }
+}
+
+pub fn Plan.add_value(edit self, setting: Size, name: Str) {
+  edit values = @settings[setting].values
+  values.push(checked_name(name, values))
+}
+
+pub fn Plan.forbid(edit self, pair: Pair) {
+  require @has_value(pair.first) and @has_value(pair.second)
+
+  @forbidden.add(pair)
+}
+
+pub fn Plan.allow(edit self, pair: Pair) { @forbidden.retain(other => other != pair) }
+
+pub fn Plan.add_row(edit self) { @rows.push(pairs.blank_row(@settings.size)) }
+
+pub fn Plan.remove_row(edit self, at: Size) {
+  require at < @rows.size
+
+  claim @rows == coverage.without(old @rows, at) and identical(@forbidden, old @forbidden)
+
+  @rows.remove(at)
+}
+
+pub fn Plan.set_cell(edit self, at: Size, setting: Size, cell: Cell) {
+  require if cell.index() is some(index) { @has_value(Value { setting, index }) }
+
+  @rows[at][setting] = cell
+}
+
+pub fn Plan.clear_filled_cells(edit self, at: Size) {
+  for edit cell in @rows[at] {
+    if cell is :filled(_) { cell = :blank }
+  }
+}
+
+pub fn Plan.fill_row(edit self, at: Size) {
+  require at < @rows.size
+
+  // Nothing that the tester entered changes, in this row or anywhere else.
+  claim identical(self, Plan { ..old self, rows: @rows }) and @rows.size == old @rows.size
+  claim every other in 0..@rows.size { other == at or @rows[other] == (old @rows)[other] }
+  claim @rows[at].size == (old @rows)[at].size
+  claim every setting, cell in (old @rows)[at] { cell is :blank or @rows[at][setting] == cell }
+  claim if fails { @rows == old @rows }
+
+  // The test can be run: it has no forbidden pair, and each setting that has values has one here.
+  claim if succeeds { is_allowed(@rows[at], @forbidden) }
+  claim if succeeds {
+    every setting, cell in @rows[at] { cell is not :blank or @settings[setting].values.is_empty() }
+  }
+
+  current = @rules()
+  wanted = coverage.measure(@rows, @forbidden).uncovered(current.values(), @forbidden)
+  @rows[at] = fill.complete(@rows[at], current, wanted)
+}
