@@ -55,6 +55,57 @@ pub fn Plan.add_value(edit self, setting: Size, name: Str) {
   values.push(checked_name(name, values))
 }
 
+pub fn Plan.rename_setting(edit self, setting: Size, name: Str) {
+  var taken = @settings.map(other => other.name)
+  _ = taken.remove(setting)
+  @settings[setting].name = checked_name(name, taken)
+}
+
+pub fn Plan.rename_value(edit self, value: Value, name: Str) {
+  var taken = copy @settings[value.setting].values
+  _ = taken.remove(value.index)
+  @settings[value.setting].values[value.index] = checked_name(name, taken)
+}
+
+// Its cells and its forbidden pairs go with it.
+pub fn Plan.remove_setting(edit self, setting: Size) {
+  _ = @settings.remove(setting)
+  for edit row in @rows { _ = row.remove(setting) }
+  @move_forbidden_pairs(value => Value {
+    ..value,
+    setting: try after_removal(value.setting, setting),
+  })
+}
+
+// Cells that had it become blank, and its forbidden pairs go with it.
+pub fn Plan.remove_value(edit self, removed: Value) {
+  _ = @settings[removed.setting].values.remove(removed.index)
+  for edit row in @rows {
+    edit cell = row[removed.setting]
+    cell = match cell {
+      :blank => :blank
+      :typed(index) => after_removal(index, removed.index).map(n => Cell.typed(n)) else :blank
+      :filled(index) => after_removal(index, removed.index).map(n => Cell.filled(n)) else :blank
+    }
+  }
+
+  @move_forbidden_pairs(value => {
+    if value.setting != removed.setting { return value }
+    Value { ..value, index: try after_removal(value.index, removed.index) }
+  })
+}
+
+// Returns an item's new position in a list, or none if it's the one that was removed.
+fn after_removal(position: Size, removed: Size) -> Size? {
+  if position == removed { none } else if position > removed { position - 1 } else { position }
+}
+
+// Drops each pair that has a value with nowhere to go.
+fn Plan.move_forbidden_pairs(edit self, moved: fn(Value) -> Value?) {
+  kept = @forbidden.filter_map(pair => Pair.between(try moved(pair.first), try moved(pair.second)))
+  @forbidden = Set.of(kept)
+}
+
 pub fn Plan.forbid(edit self, pair: Pair) {
   require @has_value(pair.first) and @has_value(pair.second)
 

@@ -45,3 +45,47 @@ test "clearing the filled cells keeps the typed ones" {
   plan.clear_filled_cells(0)
   expect plan.rows == [row("_B_"), row("aaa")]
 }
+
+test "a name can be changed, even just in case, but not to another's" {
+  var plan = client()
+  plan.rename_setting(0, "DEVICE")
+  plan.rename_value(Value { setting: 0, index: 1 }, "IPHONE")
+  expect plan.settings[0] == Setting { name: "DEVICE", values: ["Pixel", "IPHONE"] }
+  expect plan.rename_setting(0, "payment") fails BadName.taken
+  expect plan.rename_value(Value { setting: 0, index: 1 }, "pixel") fails BadName.taken
+}
+
+// Each row's cells and each forbidden pair, by name, leaving out the names that are `gone`.
+fn by_name(plan: Plan, gone: [Text]) -> (List<List<Text>>, List<List<Text>>) {
+  rows = plan.rows.map(cells => pairs.values_in(cells).filter_map(value => {
+    name = plan.name_of(value)
+    if gone.has(name) { none } else { "{name} {cells[value.setting] is :typed(_)}" }
+  }))
+
+  forbidden: List<List<Text>> = plan.forbidden.map(both => {
+    ["{plan.name_of(both.first)}", "{plan.name_of(both.second)}"]
+  })
+
+  (rows, forbidden.filter(names => not names.any(name => gone.has(name))))
+}
+
+fn busy_plan() -> Plan {
+  client(["AAA", "bCb", "_bB", "Ac_"], ["B_A", "AB", "_CB", "_AA"])
+}
+
+test "removing a value leaves every other cell and forbidden pair meaning what it did" {
+  for removed in busy_plan().rules().values() {
+    var plan = busy_plan()
+    expected = by_name(plan, ["{plan.name_of(removed)}"])
+    plan.remove_value(removed)
+    expect by_name(plan, []) == expected
+  }
+}
+
+test "removing a setting leaves every other cell and forbidden pair meaning what it did" {
+  var plan = busy_plan()
+  setting = each(0..3)
+  expected = by_name(plan, plan.settings[setting].values)
+  plan.remove_setting(setting)
+  expect by_name(plan, []) == expected and plan.rows.all(cells => cells.size == 2)
+}
