@@ -85,3 +85,14 @@ pub fn client(rows: [Str] = [], forbidden: [Str] = ["B_A"]) -> Plan {
 
   made
 }
+
+pub fn plan_with(given: Rules) -> Plan {
+  var made = Plan.new()
+  for setting, size in given.sizes {
+    made.add_setting("S{setting}")
+    for index in 0..size { made.add_value(setting, "v{index}") }
+  }
+
+  for both in given.forbidden { made.forbid(both) }
+  made
+}

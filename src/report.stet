@@ -1,0 +1,117 @@
+// What the screen and the export say about a plan.
+import ./coverage { is_covered, is_lost_without, without }
+import ./pairs { Pair, Row, is_allowed }
+import ./plan { Plan }
+import ./rules { OutOfSteps, Search }
+
+// A report is made after every edit, so it may search for only a small part of a second.
+const max_steps = 3_000_000
+
+pub type Status =
+  | forbidden(Pair)
+  | dead_end  // Its blanks can't be filled without a forbidden pair.
+  | no_pairs  // It has fewer than two values.
+  | redundant
+  | needed
+
+pub data RowReport { status: Status, own_pairs: Set<Pair> }
+
+pub data Report {
+  rows: List<RowReport>,
+  covered_count: Size,
+  uncovered: Set<Pair>,
+  // The uncovered pairs that aren't forbidden, but that no whole test can hold.
+  impossible: Set<Pair>,
+  // If this is false, the search ran out of steps, and may have missed impossible pairs and dead
+  // ends.
+  is_fully_searched: Bool,
+}
+
+pub fn Report.of(plan: Plan) -> Report {
+  claim result.rows.size == plan.rows.size
+
+  // Deleting a row that's called redundant leaves the same pairs covered.
+  claim every at, row in result.rows {
+    if row.status is :redundant {
+      every pair: Pair {
+        is_covered(without(plan.rows, at), plan.forbidden, pair)
+          == is_covered(plan.rows, plan.forbidden, pair)
+      }
+    }
+  }
+
+  // A row's own pairs are exactly those that deleting it would lose.
+  claim every at, row in result.rows {
+    every pair: Pair {
+      row.own_pairs.has(pair) == is_lost_without(plan.rows, at, plan.forbidden, pair)
+    }
+  }
+
+  // Each row that has a forbidden pair is flagged, and no other.
+  claim every at, row in result.rows {
+    (row.status is :forbidden(_)) == not is_allowed(plan.rows[at], plan.forbidden)
+  }
+
+  // No pair that's left to test is missing from the list, and no other pair is in it.
+  claim every pair: Pair {
+    result.uncovered.has(pair)
+      == (plan.has_value(pair.first)
+        and plan.has_value(pair.second)
+        and not plan.forbidden.has(pair)
+        and not is_covered(plan.rows, plan.forbidden, pair))
+  }
+
+  current = plan.rules()
+  measured = coverage.measure(plan.rows, plan.forbidden)
+  uncovered = measured.uncovered(current.values(), plan.forbidden)
+  obstacles = find_obstacles(plan.rows, uncovered, current)
+  rows = List.filled_by(plan.rows.size, at => RowReport {
+    status: status_of(
+      plan.rows[at],
+      plan.forbidden,
+      obstacles.dead_ends.has(at),
+      measured.is_redundant(at),
+    ),
+    own_pairs: measured.only_in[at],
+  })
+
+  Report {
+    rows,
+    covered_count: measured.covered.size,
+    uncovered,
+    impossible: obstacles.impossible,
+    is_fully_searched: obstacles.is_fully_searched,
+  }
+}
+
+pub fn Report.pair_count(self) -> Size { @covered_count + @uncovered.size }
+
+fn status_of(row: Row, forbidden: Set<Pair>, is_dead_end: Bool, is_redundant: Bool) -> Status {
+  if pairs.forbidden_pair_in(row, forbidden) is some(pair) { return :forbidden(pair) }
+  if is_dead_end { return :dead_end }
+  if row.count(cell => cell is not :blank) < 2 { return :no_pairs }
+  if is_redundant { :redundant } else { :needed }
+}
+
+type Obstacles {
+  dead_ends: Set<Size> = Set(),
+  impossible: Set<Pair> = Set(),
+  is_fully_searched: Bool = true,
+}
+
+fn find_obstacles(rows: [Row], uncovered: Set<Pair>, current: rules.Rules) -> Obstacles {
+  var found = Obstacles {}, search = Search.new(current, max_steps)
+  {
+    for at, row in rows {
+      if not search.can_complete(pairs.values_in(row)) { found.dead_ends.add(at) }
+    }
+
+    for pair in uncovered {
+      if not search.can_complete([pair.first, pair.second]) { found.impossible.add(pair) }
+    }
+  } catch OutOfSteps(_) {
+    found.is_fully_searched = false
+  }
+
+  found
+}
