@@ -78,9 +78,13 @@ pub fn client(rows: [Str] = [], forbidden: [Str] = ["B_A"]) -> Plan {
   }
 
   for letters in forbidden { made.forbid(pair(letters)) }
-  for at, letters in rows {
+  with_rows(made, rows.map(letters => row(letters)))
+}
+
+pub fn with_rows(take made: Plan, rows: [Row]) -> Plan {
+  for at, cells in rows {
     made.add_row()
-    for setting, cell in row(letters) { made.set_cell(at, setting, cell) }
+    for setting, cell in cells { made.set_cell(at, setting, cell) }
   }
 
   made

@@ -44,6 +44,18 @@ pub fn Plan.has_value(self, value: Value) -> Bool {
 
 pub fn Plan.name_of(self, value: Value) -> Str { @settings[value.setting].values[value.index] }
 
+// Returns none for a blank.
+pub fn Plan.cell_name(self, row: Row, setting: Size) -> Str? {
+  @name_of(try pairs.value_at(row, setting))
+}
+
+// Two settings may have values with the same name, such as On, so this names the setting too.
+pub fn Plan.label(self, value: Value) -> Text {
+  "{@settings[value.setting].name}={@name_of(value)}"
+}
+
+pub fn Plan.describe(self, pair: Pair) -> Text { "{@label(pair.first)} + {@label(pair.second)}" }
+
 pub fn Plan.add_setting(edit self, name: Str) {
   taken = @settings.map(setting => setting.name)
   @settings.push(Setting { name: checked_name(name, taken), values: [] })

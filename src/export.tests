@@ -1,0 +1,63 @@
+import random
+import ./helpers { client }
+
+fn lines_of(plan: Plan) -> List<Text> {
+  to_csv(plan).trim_prefix(byte_order_mark).lines().map(line => "{line}")
+}
+
+test "the export has every test, and then the uncovered pairs" {
+  plan = client(["AAA", "BaB", "BAA", "AA_", "BB_", "AcB", "_CA"], forbidden: ["B_A", "_BB"])
+  expect lines_of(plan).join("\n") == """
+    Test,Device,Language,Payment,Pairs only it covers,Note
+    1,Pixel,Telugu,UPI,2,
+    2,iPhone,Telugu,Card,3,
+    "3","iPhone","Telugu","UPI","0","forbidden: Device=iPhone + Payment=UPI"
+    4,Pixel,Telugu,,0,partial and redundant
+    5,iPhone,Hindi,,1,can't be completed
+    6,Pixel,Urdu,Card,3,
+    7,,Urdu,UPI,1,partial
+
+    Uncovered pair,Setting,Value,Other setting,Other value,Note
+    1,Device,Pixel,Language,Hindi,
+    2,Device,iPhone,Language,Urdu,
+    3,Language,Hindi,Payment,UPI,
+    """
+}
+
+test "an impossible pair is exported with a note" {
+  lines = lines_of(client(forbidden: ["B_A", "_BB"]))
+  expect lines.filter(line => line.ends_with("impossible"))
+    == ["7,Device,iPhone,Language,Hindi,impossible"]
+}
+
+test "it says so when no pair is uncovered" { expect lines_of(Plan.new()).last() == "none" }
+
+test "a spreadsheet doesn't split a name, run it or round it" {
+  var plan = client(["AAA"])
+  for setting, name in ["Tab \"S9\", 5G", "=1+1", "1.10"] {
+    plan.rename_value(pairs.Value { setting, index: 0 }, name)
+  }
+
+  expect csv.rows(lines_of(plan)[1], ',') == [["1", "Tab \"S9\", 5G", "'=1+1", "'1.10", "3", ""]]
+}
+
+// This reads only the sheet, as the client would.
+test "each allowed pair is in a test that can count, or is listed, and not both" (seed: u64) {
+  var rng = random.new(seed)
+  rules = helpers.random_rules(edit rng)
+  plan = helpers.with_rows(
+    helpers.plan_with(rules),
+    List.filled_by(6, _ => helpers.random_row(edit rng, rules)),
+  )
+  cells = csv.rows(to_csv(plan), ',')
+  tests = cells[1..7].filter(line => not line[6].starts_with("forbidden"))
+  for both in pairs.pairs_among(rules.values()) {
+    (a, b) = (both.first, both.second)
+    is_tested =
+      tests.any(line => line[1 + a.setting] == "v{a.index}" and line[1 + b.setting] == "v{b.index}")
+    is_listed = cells[7..].any(
+      line => line.join(",").contains(",S{a.setting},v{a.index},S{b.setting},v{b.index},")
+    )
+    expect [is_tested, is_listed, rules.forbidden.has(both)].count(is_so => is_so) == 1
+  }
+}
