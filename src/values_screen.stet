@@ -1,0 +1,133 @@
+// The screen that lists each setting, with its values below it.
+import extra/term_ui as ui
+import extra/tui { Style }
+import ./document { Document }
+import ./notice { Notice, problem_style }
+import ./pairs { Value }
+import ./plan { Plan }
+
+// A line of the list.
+type Entry = setting(Size) | value(Value)
+
+type Question = new_setting | new_value(setting: Size) | new_name(Entry)
+type Prompt { question: Question, typed: Text = "", problem: Text = "" }
+
+pub type State { selected: Size = 0, prompt: Prompt? = none }
+
+pub fn State.new() -> State { State {} }
+
+fn entries_of(plan: Plan) -> List<Entry> {
+  rules = plan.rules()
+  var entries = List<Entry>()
+  for setting in 0..plan.settings.size {
+    entries.push(:setting(setting))
+    for value in rules.values_of(setting) { entries.push(:value(value)) }
+  }
+
+  entries
+}
+
+fn Entry.setting_index(self) -> Size {
+  match self {
+    :setting(setting) => setting
+    :value(value) => value.setting
+  }
+}
+
+fn Entry.name_in(self, plan: Plan) -> Text {
+  match self {
+    :setting(setting) => plan.settings[setting].name
+    :value(value) => plan.name_of(value)
+  }
+}
+
+pub fn show(edit state: State, edit document: Document, edit notice: Notice) {
+  entries = entries_of(document.plan.value)
+  ui.panel("Settings and their values", height: :fill, () => {
+    if entries.is_empty() {
+      ui.text("Press s to add a setting, such as Device or Language.")
+    }
+
+    state.selected = ui.list("entries", entries.size, state.selected, at => {
+      name = entries[at].name_in(document.plan.value)
+      match entries[at] {
+        :setting(_) => ui.label(name, style: Style { bold: true })
+        :value(_) => ui.label("  {name}")
+      }
+    })
+  })
+
+  if ui.is_pressed(:char('s'), help: "add setting") {
+    state.prompt = Prompt { question: :new_setting }
+  }
+
+  if entries.get(state.selected) is some(entry) {
+    entry_keys(entry, edit state, edit document, edit notice)
+  }
+
+  show_prompt(edit state, edit document)
+}
+
+fn entry_keys(entry: Entry, edit state: State, edit document: Document, edit notice: Notice) {
+  name = entry.name_in(document.plan.value)
+  if ui.is_pressed(:char('a'), help: "add values") {
+    state.prompt = Prompt { question: :new_value(entry.setting_index()) }
+  }
+
+  if ui.is_pressed(:char('r'), help: "rename") {
+    state.prompt = Prompt { question: :new_name(entry), typed: name }
+  }
+
+  if ui.is_pressed(:char('d'), help: "delete") {
+    document.change((edit plan) => match entry {
+      :setting(setting) => plan.remove_setting(setting)
+      :value(value) => plan.remove_value(value)
+    })
+
+    notice = :done("Deleted {name}, with its cells and forbidden pairs. Press u to undo.")
+  }
+}
+
+fn show_prompt(edit state: State, edit document: Document) {
+  var prompt = state.prompt else return
+  title = match prompt.question {
+    :new_setting => "New setting"
+    :new_value(setting) => "New value of {document.plan.settings[setting].name}"
+    :new_name(entry) => "Rename {entry.name_in(document.plan.value)}"
+  }
+
+  ui.dialog("prompt", title, () => {
+    is_entered = ui.text_input("name", edit prompt.typed)
+    ui.label(prompt.problem, style: problem_style)
+    ui.label("Enter accepts, and Esc closes.", style: ui.theme().muted)
+    state.prompt = prompt
+    if is_entered { answer(prompt, edit state, edit document) }
+    if ui.is_pressed(:escape) { state.prompt = none }
+  })
+}
+
+fn answer(prompt: Prompt, edit state: State, edit document: Document) {
+  state.prompt = none
+  if prompt.typed.is_empty() { return }
+
+  document.change((edit plan) => match prompt.question {
+    :new_setting => plan.add_setting(prompt.typed)
+    :new_value(setting) => plan.add_value(setting, prompt.typed)
+    :new_name(:setting(setting)) => plan.rename_setting(setting, prompt.typed)
+    :new_name(:value(value)) => plan.rename_value(value, prompt.typed)
+  }) catch problem {
+    state.prompt = Prompt { ..prompt, problem: "Sorry, {problem.message}." }
+    return
+  }
+
+  // Values come in lists, so it goes on asking for them.
+  setting = match prompt.question {
+    :new_setting => document.plan.settings.size - 1
+    :new_value(setting) => setting
+    :new_name(_) => return
+  }
+
+  state.prompt = Prompt { question: :new_value(setting) }
+  state.selected =
+    entries_of(document.plan.value).count(entry => entry.setting_index() <= setting) - 1
+}
