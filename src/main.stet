@@ -1,42 +1,91 @@
-// pairwise
+// pairwise FOLDER
 //
-// Shows a screen on the terminal until the user quits.
+// Edits a table of pairwise tests on the terminal, and saves it in FOLDER as it changes.
 import cli
 import io
 import screen_io { ScreenIo }
+import system
 import terminal
 import extra/term_ui as ui
 import ./app { App }
-import ./plan { Plan }
+import ./folder { Saver }
+import ./notice { problem_style }
+import ./plan_file
 import ./view
 
-// Edits a table of pairwise tests.
-data Options is cli.Cli {}
+// Edits the table of pairwise tests that's kept in FOLDER, or starts a new one there.
+data Options { folder: cli.File }
+
+Options is cli.Cli { folder as "FOLDER" }
 
 // How long the program has to finish after a signal such as SIGTERM.
 const time_to_stop = 5s
+const save_interval = 250ms
+
+type Failure { message: LogLine }
+
+type State { app: App, saver: Saver, save_problem: Text? = none }
+
+// After a failure the tester can go on working, and the save is tried again.
+fn autosave(edit state: State) {
+  if state.saver.is_behind(state.app.document) and ui.every("save", save_interval) {
+    state.save_problem = none
+    state.saver.save_changes(state.app.document) catch e { state.save_problem = "Not saved: {e}" }
+  }
+
+  if state.save_problem is some(problem) { ui.text(problem, style: problem_style) }
+}
 
 // Takes over the terminal, runs the view until it ends, and then puts the terminal back.
-fn run_on_screen(edit app: App) -> ui.Ending {
+fn run_on_screen(edit state: State) -> ui.Ending {
+  // No key needs Alt, so Esc and a quick second key are two keys.
+  options = ui.Options { uses_alt: false }
   (ending, received) = terminal.full_screen(time_to_stop, screen => with ScreenIo = screen.io() {
-    ui.run(edit app, (edit draft, edit provider) => with ui.View = edit provider {
-      view.show(edit draft)
+    ui.run(edit state, options, (edit draft, edit provider) => with ui.View = edit provider {
+      view.show(edit draft.app)
+      autosave(edit draft)
     })
-  })
+  }) catch e {
+    fail Failure { message: "can't use the terminal: {e}" }
+  }
 
   // If a signal stopped the program, it exits by that signal once main has returned.
   if received is some(signal) { Signals.exit_with_signal(signal) }
   ending
 }
 
-fn main() -> u8 {
-  _ = cli.read<Options>("pairwise") catch e { return cli.report(e) }
-  var app = App.new(Plan.new())
-  ending = run_on_screen(edit app) catch e {
-    return io.report(1, "pairwise: can't use the terminal: {e}")
+fn run(path: Path) -> ui.Ending {
+  _lock = folder.reserve(path) catch e {
+    if e.reason is :busy {
+      fail Failure { message: "that table is open in another window" }
+    }
+
+    fail Failure { message: "can't use the folder: {e}" }
   }
 
-  // Save the user's work however it ended, but act on what they chose only after a quit.
+  plan = folder.load(path) catch e {
+    reason: LogLine = match e {
+      io.Error(problem) => "{problem}"
+      plan_file.Invalid(problem) => "{system.unquoted_line(problem.reason)}"
+    }
+
+    fail Failure { message: "can't read {folder.table_name}: {reason}" }
+  }
+
+  app = App.new(plan)
+  var state = State { saver: Saver.new(path, app.document), app }
+  ending = run_on_screen(edit state)
+  state.saver.save_changes(state.app.document) catch e {
+    Console.print(plan_file.encode(state.app.document.plan.value))
+    fail Failure { message: "can't save {folder.table_name}, so it's printed above: {e}" }
+  }
+
+  ending
+}
+
+fn main() -> u8 {
+  options = cli.read<Options>("pairwise") catch e { return cli.report(e) }
+  ending = run(options.folder.path()) catch e { return io.report(1, "pairwise: {e.message}") }
   match ending {
     :quit => 0
     :interrupted => 130  // as a shell reports Ctrl-C

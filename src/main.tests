@@ -1,38 +1,110 @@
-// These tests run the real main on a fake terminal. Time is simulated, so waiting takes no time.
-import sockets { FakeSignals }
-import system { FakeEnv, FakeLog, FakeStdin, FakeStdout }
-import unix { FakeTerminal }
-
-with Env = FakeEnv.new(),
-  Log = FakeLog.new(),
-  Signals = FakeSignals.new(),
-  Stdin = FakeStdin { input: [], stays_open: true },
-  Stdout, Console = FakeStdout.new(),
-  Terminal = FakeTerminal.new()
-
-test "q quits, and the terminal is put back" {
-  // If the q were lost, the program would rightly keep running.
-  run_as_written()
-  Stdin.after(1s, "sDevice\r\r")
-  Stdin.after(2s, "q")
-  expect main() == 0 and Terminal.mode is :normal
-  expect Stdout.out.contains("Device")
+// These tests run the real main on a simulated machine, where waiting takes no time.
+import extra/tui
+import server/scenarios {
+  HostProcess, becomes_true, main_host, read_file, start_command, write_file,
 }
 
-test "Ctrl-C isn't a success" {
-  run_as_written()
-  Stdin.after(1s, "\x03")
-  expect main() == 130
+const table_path = "acme/table.json"
+const leave_full_screen = "\x1b[?1049l"
+
+fn screen(app: HostProcess) -> Text {
+  var pane = tui.Pane.new(80, 24, 0)
+  _ = pane.push(app.terminal_output().bytes)
+  pane.frame(0).text()
 }
 
-test "the terminal is put back after SIGTERM" {
-  run_as_written()  // If the signal were lost, the program would rightly keep running.
-  Signals.after(1s, :term)
-  _ = main()
-  expect Terminal.mode is :normal and Signals.exit_signal == :term
+// Types the keys, and waits for the screen to show the text.
+fn press(app: HostProcess, keys: Str, expected: Str) {
+  app.type_text(keys)
+  expect becomes_true(2s, () => screen(app).contains(expected))
 }
 
-test "it says so if there's no terminal" {
-  Terminal.attached = false
-  expect main() == 1 and Log.lines.any(line => line.contains("can't use the terminal"))
+fn start() -> HostProcess {
+  app = start_command("acme", has_terminal: true)
+  press(app, "", "quit")
+  app
+}
+
+fn saved_settings() -> List<Text> {
+  plan_file.decode(read_file(table_path) else return []).settings.map(setting => setting.name)
+}
+
+test "however it's stopped, the table is saved and the screen put back" with scenarios {
+  ending = each("q", "Ctrl-C", "SIGTERM", "SIGHUP")
+  scenarios.run(main, autostart: false, () => {
+    app = start()
+    press(app, "sDevice\r\r", "rename")
+    match ending {
+      "q" => app.type_text("q")
+      "Ctrl-C" => app.type_text("\x03")
+      "SIGTERM" => app.signal(:term)
+      else => app.signal(:hup)
+    }
+
+    code = app.wait_for_exit(6s)
+    if ending == "q" { expect code == 0 }
+    if ending == "Ctrl-C" { expect code == 130 }
+    expect app.terminal_output().contains(leave_full_screen)
+    expect saved_settings() == ["Device"]
+  })
+}
+
+test "a change is saved within a moment, and is there after a kill" with scenarios {
+  scenarios.run(main, autostart: false, () => {
+    first = start()
+    first.type_text("sDevice\rPixel\r")
+    expect becomes_true(500ms, () => saved_settings() == ["Device"])
+    first.signal(:kill)
+    _ = first.wait_for_exit(1s)
+    expect screen(start()).contains("Pixel")
+  })
+}
+
+test "a second copy can't open the same table" with scenarios {
+  scenarios.run(main, autostart: false, () => {
+    first = start()
+    second = start_command("acme", has_terminal: true)
+    second.type_text("sOther\r\rq")
+    first.type_text("sDevice\r\r")
+    expect second.wait_for_exit(1s) == 1
+    first.type_text("q")
+    expect first.wait_for_exit(1s) == 0 and saved_settings() == ["Device"]
+  })
+}
+
+test "a file that isn't a table is left alone" with scenarios {
+  scenarios.run(main, autostart: false, () => {
+    write_file(table_path, "shopping list")
+    app = start_command("acme", has_terminal: true)
+    app.type_text("sDevice\r\rq")
+    expect app.wait_for_exit(1s) == 1 and read_file(table_path) == "shopping list"
+  })
+}
+
+test "a full disk is reported, and the change is saved once there's room" with scenarios {
+  scenarios.run(main, autostart: false, () => {
+    app = start()
+    main_host().edit_disk(disk => disk.free_bytes = 0)
+    press(app, "sDevice\r\r", "Not saved")
+    main_host().edit_disk(disk => disk.free_bytes = 1 << 20)
+    expect becomes_true(1s, () => not screen(app).contains("Not saved"))
+    expect saved_settings() == ["Device"]
+  })
+}
+
+test "a table that can't be saved is printed at the end" with scenarios {
+  scenarios.run(main, autostart: false, () => {
+    app = start()
+    main_host().edit_disk(disk => disk.free_bytes = 0)
+    app.type_text("sDevice\r\rq")
+    expect app.wait_for_exit(1s) == 1
+    expect app.terminal_output().contains(`"name": "Device"`)
+  })
+}
+
+test "it says so if there's no terminal" with scenarios {
+  scenarios.run(main, autostart: false, () => {
+    result = scenarios.run_command("acme")
+    expect result.exit_code == 1 and result.stderr.contains("can't use the terminal")
+  })
 }

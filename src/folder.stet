@@ -1,0 +1,41 @@
+// The folder in which a table is kept.
+import io
+import ./document { Document }
+import ./plan { Plan }
+import ./plan_file
+
+pub const table_name = "table.json"
+
+// Creates the folder if it's missing, and keeps other copies of the program out of it until the
+// result is dropped. Otherwise each would save over the other's changes.
+pub fn reserve(folder: Path) -> io.Lock {
+  io.make_folders(folder)
+  io.lock("{folder}/", wait: 0s)
+}
+
+pub fn load(folder: Path) -> Plan {
+  bytes = io.read("{folder}/{table_name}") catch io.Error { reason: :missing, .. } {
+    return Plan.new()
+  }
+
+  plan_file.decode(bytes)
+}
+
+// Knows which revision of a document the folder holds.
+pub type Saver { folder: Path, saved_revision: Int }
+
+// The document has to be the one that was just loaded from the folder.
+pub fn Saver.new(take folder: Path, document: Document) -> Saver {
+  Saver { folder, saved_revision: document.revision }
+}
+
+pub fn Saver.is_behind(self, document: Document) -> Bool { @saved_revision != document.revision }
+
+pub fn Saver.save_changes(edit self, document: Document) {
+  // A change never counts as saved unless it was.
+  claim @saved_revision == old @saved_revision or io.save returned _
+
+  if not @is_behind(document) { return }
+  io.save("{@folder}/{table_name}", plan_file.encode(document.plan.value))
+  @saved_revision = document.revision
+}
