@@ -1,6 +1,8 @@
 // What's around every screen, and the keys that work on all of them.
 import extra/term_ui as ui
-import ./app { App }
+import extra/tui { Style }
+import ./app { App, Screen }
+import ./forbidden_screen
 import ./values_screen
 
 pub fn show(edit app: App) {
@@ -10,10 +12,30 @@ pub fn show(edit app: App) {
     false
   })
 
-  values_screen.show(edit app.values, edit app.document, edit app.notice)
+  header(edit app)
+  match app.screen {
+    :values => values_screen.show(edit app.values, edit app.document, edit app.notice)
+    :forbidden => forbidden_screen.show(edit app.forbidden, edit app.document, edit app.notice)
+  }
+
   shared_keys(edit app)
   app.notice.show()
   ui.key_help()
+}
+
+fn header(edit app: App) {
+  ui.row(() => {
+    for screen in Screen.all {
+      is_shown = screen == app.screen
+      ui.label(" {screen.key} {screen.title} ", style: Style { reverse: is_shown, bold: is_shown })
+      if ui.is_pressed(:char(screen.key)) { app.screen = screen }
+    }
+
+    report = app.document.report
+    summary = "{report.covered_count} of {report.pair_count()} pairs covered "
+    style = Style { bold: true, color: if report.uncovered.is_empty() { :green } else { :yellow } }
+    ui.label(summary, style: style, align: :right, width: :fill)
+  })
 }
 
 fn shared_keys(edit app: App) {
