@@ -3,11 +3,13 @@ import ./document { Document }
 import ./forbidden_screen
 import ./notice { Notice }
 import ./plan { Plan }
+import ./tests_screen
 import ./values_screen
 
 pub table Screen | key: Char | title: Str {
   values         | '1'       | "Values"
   forbidden      | '2'       | "Forbidden"
+  tests          | '3'       | "Tests"
 }
 
 pub data App {
@@ -16,6 +18,12 @@ pub data App {
   notice: Notice = :quiet,
   values: values_screen.State = values_screen.State.new(),
   forbidden: forbidden_screen.State = forbidden_screen.State.new(),
+  tests: tests_screen.State = tests_screen.State.new(),
 }
 
-pub fn App.new(take plan: Plan) -> App { App { screen: :values, document: Document.new(plan) } }
+pub fn App.new(take plan: Plan) -> App {
+  App {
+    screen: if plan.settings.is_empty() { :values } else { :tests },
+    document: Document.new(plan),
+  }
+}

@@ -56,7 +56,7 @@ test "a change is saved within a moment, and is there after a kill" with scenari
     expect becomes_true(500ms, () => saved_settings() == ["Device"])
     first.signal(:kill)
     _ = first.wait_for_exit(1s)
-    expect screen(start()).contains("Pixel")
+    press(start(), "1", "Pixel")
   })
 }
 

@@ -11,21 +11,21 @@ test "settings and values are typed one after another" {
 
 test "a name that's taken is refused, and can be mended" {
   var driver = Driver.new(client())
-  expect driver.press("apixel\r").contains("that name is already in use")
+  expect driver.press("1apixel\r").contains("that name is already in use")
   driver.press(" 9\r")
   expect driver.plan().settings[0].values == ["Pixel", "iPhone", "pixel 9"]
 }
 
 test "r renames the selected setting or value, unless Esc is pressed" {
   var driver = Driver.new(client())
-  driver.press("rs\r{down}r 9\r{down}r 17{escape}")
+  driver.press("1rs\r{down}r 9\r{down}r 17{escape}")
   expect driver.plan().settings[0]
     == plan.Setting { name: "Devices", values: ["Pixel 9", "iPhone"] }
 }
 
 test "d deletes, and u undoes it" {
   var driver = Driver.new(client(["ABA", "BAB"]))
-  expect driver.press("{down}d").contains("Deleted Pixel")
+  expect driver.press("1{down}d").contains("Deleted Pixel")
   expect driver.plan().rows == [row("_BA"), row("AAB")]
   expect not driver.press("u").contains("Deleted")
   expect driver.plan() == client(["ABA", "BAB"])

@@ -3,6 +3,7 @@ import extra/term_ui as ui
 import extra/tui { Style }
 import ./app { App, Screen }
 import ./forbidden_screen
+import ./tests_screen
 import ./values_screen
 
 pub fn show(edit app: App) {
@@ -16,6 +17,7 @@ pub fn show(edit app: App) {
   match app.screen {
     :values => values_screen.show(edit app.values, edit app.document, edit app.notice)
     :forbidden => forbidden_screen.show(edit app.forbidden, edit app.document, edit app.notice)
+    :tests => tests_screen.show(edit app.tests, edit app.document, edit app.notice)
   }
 
   shared_keys(edit app)

@@ -1,0 +1,102 @@
+// The screen on which the tests are edited, one on each row.
+import extra/term_ui as ui
+import ./document { Document }
+import ./grid { Cursor }
+import ./notice { Notice }
+import ./pairs { Cell, Row }
+import ./picker { Choice, Picker }
+import ./plan { Plan }
+
+pub type State { cursor: Cursor = Cursor {}, picker: Picker? = none }
+
+pub fn State.new() -> State { State {} }
+
+pub fn show(edit state: State, edit document: Document, edit notice: Notice) {
+  setting_count = document.plan.settings.size
+  if setting_count == 0 {
+    return ui.panel("Tests", height: :fill, () => ui.text("Press 1 to list some settings first."))
+  }
+
+  // A setting may have been deleted since the cursor was put on it.
+  state.cursor.setting = min(state.cursor.setting, setting_count - 1)
+  state.cursor.row = grid.show(document, state.cursor)
+
+  if ui.is_pressed(:left) and state.cursor.setting > 0 { state.cursor.setting -= 1 }
+  if ui.is_pressed(:right) and state.cursor.setting < setting_count - 1 {
+    state.cursor.setting += 1
+  }
+
+  cell_keys(edit state, edit document, edit notice)
+  if state.cursor.row < document.plan.rows.size {
+    row_keys(state.cursor, edit document, edit notice)
+  }
+
+  show_picker(edit state, edit document)
+}
+
+fn cell_keys(edit state: State, edit document: Document, edit notice: Notice) {
+  cursor = state.cursor
+  is_picking = ui.is_pressed(:enter, help: "choose")
+  is_stepping = ui.is_pressed(:char(' '), help: "next value")
+  if not is_picking and not is_stepping { return }
+
+  setting = document.plan.settings[cursor.setting]
+  current = row_at(document.plan.value, cursor)[cursor.setting].index()
+  if setting.values.is_empty() {
+    notice = :refused("{setting.name} has no values. Press 1 to add them.")
+  } else if is_picking {
+    state.picker = Picker { selected: current else 0 }
+  } else {
+    next = if current is some(index) { (index + 1) % setting.values.size } else { 0 }
+    set_cell(edit document, cursor, :typed(next))
+  }
+}
+
+fn row_keys(cursor: Cursor, edit document: Document, edit notice: Notice) {
+  if ui.is_pressed(:backspace, help: "blank") or ui.is_pressed(:delete) {
+    set_cell(edit document, cursor, :blank)
+  }
+
+  if ui.is_pressed(:char('d'), help: "delete row") {
+    lost = document.report.rows[cursor.row].own_pairs.size
+    document.change((edit plan) => plan.remove_row(cursor.row))
+    notice = :done("Deleted row {cursor.row + 1}, and lost {lost.with_noun("pair", "pairs")}.")
+  }
+}
+
+fn row_at(plan: Plan, cursor: Cursor) -> Row {
+  plan.rows.get(cursor.row) else pairs.blank_row(plan.settings.size)
+}
+
+// If the cursor is on the line for a new row, this adds the row first.
+fn change_row<E>(edit document: Document, cursor: Cursor, make_change: fn(edit Plan) fails E) {
+  document.change((edit plan) => {
+    if cursor.row == plan.rows.size { plan.add_row() }
+    make_change(edit plan)
+  })
+}
+
+fn set_cell(edit document: Document, cursor: Cursor, cell: Cell) {
+  change_row(edit document, cursor, (edit plan) => plan.set_cell(cursor.row, cursor.setting, cell))
+}
+
+fn show_picker(edit state: State, edit document: Document) {
+  var picker = state.picker else return
+  cursor = state.cursor
+  title = "{document.plan.settings[cursor.setting].name} for row {cursor.row + 1}"
+  outcome = picker.show(title, choices_at(document.plan.value, cursor))
+  state.picker = if outcome is :open { picker } else { none }
+  if outcome is :chosen(index) { set_cell(edit document, cursor, :typed(index)) }
+}
+
+// A value that makes a forbidden pair can still be chosen, since the other cell may be the next to
+// change.
+fn choices_at(plan: Plan, cursor: Cursor) -> List<Choice> {
+  rules = plan.rules()
+  others = pairs.values_in(row_at(plan, cursor))
+  rules.values_of(cursor.setting).map(value => {
+    clash = others.first_where(other => rules.forbids(value, other))
+    warning = if clash is some(other) { "forbidden with {plan.label(other)}" } else { "" }
+    Choice { name: plan.name_of(value), warning }
+  })
+}

@@ -1,0 +1,54 @@
+import ./driver { Driver, down, escape, left, right }
+import ./helpers { client, row }
+
+fn line_with(screen: Str, text: Str) -> Text {
+  line = screen.lines().first_where(each => each.contains(text)) else panic("no {text} in {screen}")
+  line.replace("│", " ").words().list().join(" ")
+}
+
+test "choosing a value on the last line starts a row" {
+  var driver = Driver.new(client())
+  screen = driver.press("\riph\r{right}\r{down}{down}\r")
+  expect driver.plan().rows == [row("BC_")]
+  expect line_with(screen, "iPhone") == "1 iPhone [Urdu] · 1: iPhone+Urdu"
+  expect screen.contains("1 of 15 pairs covered")
+}
+
+test "Space steps through the values, and Backspace blanks the cell" {
+  var driver = Driver.new(client(["aAA"]))
+  driver.press("{left}  {right} {right}{right}\x7f")
+  expect driver.plan().rows == [row("AB_")]
+}
+
+test "Esc leaves the cell as it was, and starts no row" {
+  var driver = Driver.new(client())
+  driver.press("\riph{escape}")
+  expect driver.plan() == client()
+}
+
+test "a forbidden value has a warning, and its row earns nothing" {
+  var driver = Driver.new(client(["BA_"]))
+  expect line_with(driver.press("{right}{right}\r"), "UPI").contains("forbidden with Device=iPhone")
+  screen = driver.press("\r")
+  expect screen.contains("forbidden: iPhone+UPI") and screen.contains("0 of 15 pairs")
+}
+
+test "deleting one of two redundant rows loses nothing, and the other is then needed" {
+  var driver = Driver.new(client(["AAA", "AAa"]))
+  expect driver.press("").count("redundant") == 2
+  screen = driver.press("d")
+  expect screen.contains("lost 0 pairs") and screen.contains("3 of 15 pairs")
+  expect line_with(screen, "~UPI").starts_with("1 [Pixel] Telugu ~UPI 3: Pixel+Telugu, Pixel+UPI")
+}
+
+test "settings that don't fit are shown when the cursor gets there" {
+  var driver = Driver.new(client(["AAA"]), size: (56, 24))
+  expect driver.press("").contains("settings 1 to 2 of 3")
+  expect driver.press("{right}{right}").contains("[UPI]")
+}
+
+test "a setting with no values has none to choose" {
+  var driver = Driver.new(Plan.new())
+  expect driver.press("3").contains("list some settings first")
+  expect driver.press("1sDevice\r\r3{each("\r", " ")}").contains("Device has no values")
+}
