@@ -1,11 +1,13 @@
 // The screen on which the tests are edited, one on each row.
 import extra/term_ui as ui
 import ./document { Document }
+import ./fill { Refusal }
 import ./grid { Cursor }
 import ./notice { Notice }
 import ./pairs { Cell, Row }
 import ./picker { Choice, Picker }
 import ./plan { Plan }
+import ./rules { OutOfSteps }
 
 pub type State { cursor: Cursor = Cursor {}, picker: Picker? = none }
 
@@ -26,6 +28,7 @@ pub fn show(edit state: State, edit document: Document, edit notice: Notice) {
     state.cursor.setting += 1
   }
 
+  if ui.is_pressed(:char('f'), help: "fill") { notice = fill_row(edit state.cursor, edit document) }
   cell_keys(edit state, edit document, edit notice)
   if state.cursor.row < document.plan.rows.size {
     row_keys(state.cursor, edit document, edit notice)
@@ -57,11 +60,45 @@ fn row_keys(cursor: Cursor, edit document: Document, edit notice: Notice) {
     set_cell(edit document, cursor, :blank)
   }
 
+  if ui.is_pressed(:char('c'), help: "unfill") {
+    document.change((edit plan) => plan.clear_filled_cells(cursor.row))
+  }
+
   if ui.is_pressed(:char('d'), help: "delete row") {
     lost = document.report.rows[cursor.row].own_pairs.size
     document.change((edit plan) => plan.remove_row(cursor.row))
     notice = :done("Deleted row {cursor.row + 1}, and lost {lost.with_noun("pair", "pairs")}.")
   }
+}
+
+type NothingToGain {}
+
+// On the line for a new row, the cursor moves on, so that holding the key makes a whole table.
+fn fill_row(edit cursor: Cursor, edit document: Document) -> Notice {
+  at = cursor.row
+  is_new = at == document.plan.rows.size
+  before = document.report
+  revision = document.revision
+  change_row(edit document, cursor, (edit plan) => {
+    plan.fill_row(at)
+    if is_new and not before.uncovered.any(pair => pairs.has_pair(plan.rows[at], pair)) {
+      fail NothingToGain {}
+    }
+  }) catch e {
+    return match e {
+      NothingToGain(_) if before.uncovered.is_empty() => :done("Every pair is covered.")
+      NothingToGain(_) => :done("No test can cover any of the pairs that are left.")
+      Refusal(:forbidden(pair)) =>
+        :refused("Not filled: {document.plan.describe(pair)} is forbidden.")
+      Refusal(:dead_end) => :refused("Not filled: every way to complete it has a forbidden pair.")
+      OutOfSteps(_) => :refused("Not filled: the search took too long. Try typing more of the row.")
+    }
+  }
+
+  if document.revision == revision { return :refused("Row {at + 1} has no cell left to fill.") }
+  if is_new { cursor.row += 1 }
+  gained = document.report.covered_count - before.covered_count
+  :done("Filled row {at + 1}, which covers {gained.with_noun("more pair", "more pairs")}.")
 }
 
 fn row_at(plan: Plan, cursor: Cursor) -> Row {

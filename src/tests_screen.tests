@@ -52,3 +52,33 @@ test "a setting with no values has none to choose" {
   expect driver.press("3").contains("list some settings first")
   expect driver.press("1sDevice\r\r3{each("\r", " ")}").contains("Device has no values")
 }
+
+test "f fills around the typed cells, and c takes back only what it filled" {
+  var driver = Driver.new(client(["B__"]))
+  expect driver.press("f").contains("Filled row 1, which covers 3 more pairs.")
+  expect driver.plan().rows == [row("Bab")]
+  expect driver.press("f").contains("no cell left to fill")
+  driver.press("c")
+  expect driver.plan().rows == [row("B__")]
+}
+
+test "holding f on the last line adds rows until every pair is covered" {
+  var driver = Driver.new(client())
+  screen = driver.press("f".repeat(20))
+  expect screen.contains("15 of 15 pairs") and screen.contains("Every pair is covered.")
+  expect driver.plan().rows.size == 7  // Three need iPhone, three UPI, and one Pixel with Card.
+}
+
+test "f stops when only impossible pairs are left" {
+  var driver = Driver.new(client(forbidden: ["B_A", "_BB"]))
+  screen = driver.press("f".repeat(20))
+  expect screen.contains("13 of 14 pairs") and screen.contains("No test can cover")
+}
+
+test "f says why it can't fill a row, and leaves it alone" {
+  plan = client(["B_A", "BB_"], forbidden: ["B_A", "_BB"])
+  var driver = Driver.new(plan)
+  expect driver.press("f").contains("Device=iPhone + Payment=UPI is forbidden")
+  expect driver.press("{down}f").contains("every way to complete it has a forbidden pair")
+  expect driver.plan() == plan
+}
