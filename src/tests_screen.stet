@@ -4,12 +4,17 @@ import ./document { Document }
 import ./fill { Refusal }
 import ./grid { Cursor }
 import ./notice { Notice }
+import ./own_pairs
 import ./pairs { Cell, Row }
 import ./picker { Choice, Picker }
 import ./plan { Plan }
 import ./rules { OutOfSteps }
 
-pub type State { cursor: Cursor = Cursor {}, picker: Picker? = none }
+pub type State {
+  cursor: Cursor = Cursor {},
+  picker: Picker? = none,
+  is_listing_pairs: Bool = false,
+}
 
 pub fn State.new() -> State { State {} }
 
@@ -22,6 +27,7 @@ pub fn show(edit state: State, edit document: Document, edit notice: Notice) {
   // A setting may have been deleted since the cursor was put on it.
   state.cursor.setting = min(state.cursor.setting, setting_count - 1)
   state.cursor.row = grid.show(document, state.cursor)
+  own_pairs.show_panel(document, state.cursor.row)
 
   if ui.is_pressed(:left) and state.cursor.setting > 0 { state.cursor.setting -= 1 }
   if ui.is_pressed(:right) and state.cursor.setting < setting_count - 1 {
@@ -30,11 +36,12 @@ pub fn show(edit state: State, edit document: Document, edit notice: Notice) {
 
   if ui.is_pressed(:char('f'), help: "fill") { notice = fill_row(edit state.cursor, edit document) }
   cell_keys(edit state, edit document, edit notice)
-  if state.cursor.row < document.plan.rows.size {
-    row_keys(state.cursor, edit document, edit notice)
-  }
+  if state.cursor.row < document.plan.rows.size { row_keys(edit state, edit document, edit notice) }
 
   show_picker(edit state, edit document)
+  if state.is_listing_pairs {
+    state.is_listing_pairs = own_pairs.show_dialog(document, state.cursor.row)
+  }
 }
 
 fn cell_keys(edit state: State, edit document: Document, edit notice: Notice) {
@@ -55,7 +62,8 @@ fn cell_keys(edit state: State, edit document: Document, edit notice: Notice) {
   }
 }
 
-fn row_keys(cursor: Cursor, edit document: Document, edit notice: Notice) {
+fn row_keys(edit state: State, edit document: Document, edit notice: Notice) {
+  cursor = state.cursor
   if ui.is_pressed(:backspace, help: "blank") or ui.is_pressed(:delete) {
     set_cell(edit document, cursor, :blank)
   }
@@ -63,6 +71,8 @@ fn row_keys(cursor: Cursor, edit document: Document, edit notice: Notice) {
   if ui.is_pressed(:char('c'), help: "unfill") {
     document.change((edit plan) => plan.clear_filled_cells(cursor.row))
   }
+
+  if ui.is_pressed(:char('p'), help: "pairs") { state.is_listing_pairs = true }
 
   if ui.is_pressed(:char('d'), help: "delete row") {
     lost = document.report.rows[cursor.row].own_pairs.size

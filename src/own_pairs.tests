@@ -1,0 +1,28 @@
+import ./driver { Driver, down, escape }
+import ./helpers { client }
+
+test "the panel names the pairs that only the selected row covers" {
+  var driver = Driver.new(client(["AAA", "AAB"]))
+  screen = driver.press(down)
+  expect screen.contains("Only row 2 covers 2 pairs")
+  expect screen.contains("Device=Pixel + Payment=Card")
+  expect screen.contains("Language=Telugu + Payment=Card")
+  expect not screen.contains("Device=Pixel + Language=Telugu")
+}
+
+test "the panel says why a row has none" {
+  var driver = Driver.new(client(["BAA", "A__", "AA_", "AAA"]))
+  expect driver.press("").contains("It earns no coverage")
+  expect driver.press(down).contains("It needs two values")
+  expect driver.press(down).contains("Deleting it would leave the same pairs covered")
+}
+
+test "p lists those that don't fit" {
+  var plan = client(["AAA"])
+  plan.add_setting("Network")
+  plan.add_value(3, "5G")
+  var driver = Driver.new(plan)
+  expect driver.press("f").contains("and 4 more")
+  expect driver.press("p").contains("Payment=UPI + Network=5G")
+  expect not driver.press(escape).contains("Payment=UPI + Network=5G")
+}
