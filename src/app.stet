@@ -4,12 +4,14 @@ import ./forbidden_screen
 import ./notice { Notice }
 import ./plan { Plan }
 import ./tests_screen
+import ./uncovered_screen
 import ./values_screen
 
 pub table Screen | key: Char | title: Str {
   values         | '1'       | "Values"
   forbidden      | '2'       | "Forbidden"
   tests          | '3'       | "Tests"
+  uncovered      | '4'       | "Uncovered"
 }
 
 pub data App {
@@ -19,6 +21,7 @@ pub data App {
   values: values_screen.State = values_screen.State.new(),
   forbidden: forbidden_screen.State = forbidden_screen.State.new(),
   tests: tests_screen.State = tests_screen.State.new(),
+  uncovered: uncovered_screen.State = uncovered_screen.State.new(),
 }
 
 pub fn App.new(take plan: Plan) -> App {

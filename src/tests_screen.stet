@@ -18,6 +18,8 @@ pub type State {
 
 pub fn State.new() -> State { State {} }
 
+pub fn State.select_row(edit self, at: Size) { @cursor.row = at }
+
 pub fn show(edit state: State, edit document: Document, edit notice: Notice) {
   setting_count = document.plan.settings.size
   if setting_count == 0 {

@@ -4,6 +4,7 @@ import extra/tui { Style }
 import ./app { App, Screen }
 import ./forbidden_screen
 import ./tests_screen
+import ./uncovered_screen
 import ./values_screen
 
 pub fn show(edit app: App) {
@@ -18,6 +19,10 @@ pub fn show(edit app: App) {
     :values => values_screen.show(edit app.values, edit app.document, edit app.notice)
     :forbidden => forbidden_screen.show(edit app.forbidden, edit app.document, edit app.notice)
     :tests => tests_screen.show(edit app.tests, edit app.document, edit app.notice)
+    :uncovered => if uncovered_screen.show(edit app.uncovered, edit app.document, edit app.notice) {
+      app.screen = :tests
+      app.tests.select_row(app.document.plan.rows.size - 1)
+    }
   }
 
   shared_keys(edit app)

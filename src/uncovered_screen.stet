@@ -1,0 +1,47 @@
+// The screen that lists the pairs that no test covers yet.
+import extra/term_ui as ui
+import ./document { Document }
+import ./notice { Notice, problem_style }
+
+pub type State { selected: Size = 0 }
+
+pub fn State.new() -> State { State {} }
+
+// Returns true if the tester has just added a row, which is then the last.
+pub fn show(edit state: State, edit document: Document, edit notice: Notice) -> Bool {
+  report = document.report
+  count = report.uncovered.size
+  var title = count.with_noun("uncovered pair", "uncovered pairs")
+  if not report.impossible.is_empty() { title.add(", {report.impossible.size} impossible") }
+
+  ui.panel(title, height: :fill, () => {
+    if count == 0 { ui.text("No pair is left to cover.") }
+    state.selected = ui.list("uncovered", count, state.selected, at => ui.row(gap: 2, () => {
+      pair = report.uncovered.key_at(at)
+      ui.label(document.plan.describe(pair))
+      if report.impossible.has(pair) { ui.label("impossible", style: problem_style) }
+    }))
+
+    if not report.is_fully_searched {
+      ui.text(
+        "There was no time to check them all, so more may be impossible.",
+        style: ui.theme().muted,
+      )
+    }
+  })
+
+  if count == 0 or not ui.is_pressed(:enter, help: "start a row with it") { return false }
+  pair = report.uncovered.key_at(state.selected)
+  if report.impossible.has(pair) {
+    notice = :refused("Every whole test with those two values has a forbidden pair.")
+    return false
+  }
+
+  document.change((edit plan) => {
+    at = plan.rows.size
+    plan.add_row()
+    for value in [pair.first, pair.second] { plan.set_cell(at, value.setting, :typed(value.index)) }
+  })
+
+  true
+}

@@ -1,0 +1,28 @@
+import ./driver { Driver, down }
+import ./helpers { client, row }
+
+test "the list has what's neither covered nor forbidden" {
+  var driver = Driver.new(client(["AAA"]))
+  screen = driver.press("4")
+  expect screen.contains("12 uncovered pairs") and screen.count(" + ") == 12
+  expect not screen.contains("Device=Pixel + Payment=UPI")
+  expect not screen.contains("Device=iPhone + Payment=UPI")
+}
+
+test "Enter starts a row with the pair, ready to be filled" {
+  var driver = Driver.new(client(["AAA"]))
+  driver.press("4{down}\rf")
+  expect driver.plan().rows == [row("AAA"), row("ACb")]
+}
+
+test "an impossible pair is marked, and starts no row" {
+  var driver = Driver.new(client(forbidden: ["B_A", "_BB"]))
+  expect driver.press("4").contains("Device=iPhone + Language=Hindi  impossible")
+  expect driver.press("{down.repeat(6)}\r").contains("Every whole test with those two values")
+  expect driver.plan().rows.is_empty()
+}
+
+test "it says so if the search for impossible pairs was cut short" {
+  var driver = Driver.new(helpers.plan_with(helpers.pigeonholes(12)))
+  expect driver.press("4").contains("more may be impossible")
+}
