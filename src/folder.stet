@@ -1,10 +1,12 @@
 // The folder in which a table is kept.
 import io
 import ./document { Document }
+import ./export
 import ./plan { Plan }
 import ./plan_file
 
 pub const table_name = "table.json"
+pub const export_name = "export.csv"
 
 // Creates the folder if it's missing, and keeps other copies of the program out of it until the
 // result is dropped. Otherwise each would save over the other's changes.
@@ -19,6 +21,10 @@ pub fn load(folder: Path) -> Plan {
   }
 
   plan_file.decode(bytes)
+}
+
+pub fn write_export(folder: Path, plan: Plan) {
+  io.save("{folder}/{export_name}", export.to_csv(plan))
 }
 
 // Knows which revision of a document the folder holds.

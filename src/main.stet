@@ -8,8 +8,9 @@ import system
 import terminal
 import extra/term_ui as ui
 import ./app { App }
+import ./document { Document }
 import ./folder { Saver }
-import ./notice { problem_style }
+import ./notice { Notice, problem_style }
 import ./plan_file
 import ./view
 
@@ -36,13 +37,24 @@ fn autosave(edit state: State) {
   if state.save_problem is some(problem) { ui.text(problem, style: problem_style) }
 }
 
+fn export(path: Path, document: Document) -> Notice {
+  folder.write_export(path, document.plan.value) catch e { return :refused("Not exported: {e}") }
+  tests = document.plan.rows.size.with_noun("test", "tests")
+  gaps = document.report.uncovered.size.with_noun("uncovered pair", "uncovered pairs")
+  :done("Exported {tests} and {gaps} to {path.display()}/{folder.export_name}.")
+}
+
 // Takes over the terminal, runs the view until it ends, and then puts the terminal back.
-fn run_on_screen(edit state: State) -> ui.Ending {
+fn run_on_screen(path: Path, edit state: State) -> ui.Ending {
   // No key needs Alt, so Esc and a quick second key are two keys.
   options = ui.Options { uses_alt: false }
   (ending, received) = terminal.full_screen(time_to_stop, screen => with ScreenIo = screen.io() {
     ui.run(edit state, options, (edit draft, edit provider) => with ui.View = edit provider {
       view.show(edit draft.app)
+      if ui.is_pressed(:char('e'), help: "export") {
+        draft.app.notice = export(path, draft.app.document)
+      }
+
       autosave(edit draft)
     })
   }) catch e {
@@ -74,7 +86,7 @@ fn run(path: Path) -> ui.Ending {
 
   app = App.new(plan)
   var state = State { saver: Saver.new(path, app.document), app }
-  ending = run_on_screen(edit state)
+  ending = run_on_screen(path, edit state)
   state.saver.save_changes(state.app.document) catch e {
     Console.print(plan_file.encode(state.app.document.plan.value))
     fail Failure { message: "can't save {folder.table_name}, so it's printed above: {e}" }

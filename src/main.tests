@@ -108,3 +108,27 @@ test "it says so if there's no terminal" with scenarios {
     expect result.exit_code == 1 and result.stderr.contains("can't use the terminal")
   })
 }
+
+test "e exports the table as it is now" with scenarios {
+  scenarios.run(main, autostart: false, () => {
+    app = start()
+    press(
+      app,
+      "sDevice\rPixel\riPhone\r\rsPayment\rUPI\r\r3fe",
+      "1 test and 1 uncovered pair to acme/export.csv",
+    )
+    exported = read_file("acme/export.csv") else panic("nothing was exported")
+    expect exported.contains("\r\n1,Pixel,UPI,1,\r\n")
+    expect exported.ends_with("\r\n1,Device,iPhone,Payment,UPI,\r\n")
+  })
+}
+
+test "an export that fails is reported, and keeps the last one" with scenarios {
+  scenarios.run(main, autostart: false, () => {
+    write_file("acme/export.csv", "last week's")
+    app = start()
+    main_host().edit_disk(disk => disk.free_bytes = 0)
+    press(app, "e", "Not exported")
+    expect read_file("acme/export.csv") == "last week's"
+  })
+}
