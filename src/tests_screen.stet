@@ -49,7 +49,7 @@ pub fn show(edit state: State, edit document: Document, edit notice: Notice) {
 fn cell_keys(edit state: State, edit document: Document, edit notice: Notice) {
   cursor = state.cursor
   is_picking = ui.is_pressed(:enter, help: "choose")
-  is_stepping = ui.is_pressed(:char(' '), help: "next value")
+  is_stepping = ui.is_pressed(:char(' '), help: "next")
   if not is_picking and not is_stepping { return }
 
   setting = document.plan.settings[cursor.setting]
@@ -76,7 +76,7 @@ fn row_keys(edit state: State, edit document: Document, edit notice: Notice) {
 
   if ui.is_pressed(:char('p'), help: "pairs") { state.is_listing_pairs = true }
 
-  if ui.is_pressed(:char('d'), help: "delete row") {
+  if ui.is_pressed(:char('d'), help: "delete") {
     lost = document.report.rows[cursor.row].own_pairs.size
     document.change((edit plan) => plan.remove_row(cursor.row))
     notice = :done("Deleted row {cursor.row + 1}, and lost {lost.with_noun("pair", "pairs")}.")

@@ -82,3 +82,8 @@ test "f says why it can't fill a row, and leaves it alone" {
   expect driver.press("{down}f").contains("every way to complete it has a forbidden pair")
   expect driver.plan() == plan
 }
+
+test "no key is parted from its help at 80 columns" {
+  var driver = Driver.new(client(["AAA"]))
+  expect line_with(driver.press(""), "f fill").ends_with("d delete")
+}
