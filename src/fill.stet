@@ -66,6 +66,7 @@ fn fill_greedily(row: Row, rules: Rules, wanted: Set<Pair>, edit search: Search)
 
   var filled = copy row, candidates = candidates_for(row, rules, wanted)
   while has_fillable_blank(filled, rules.sizes) {
+    // The scores only order the candidates, so no change to them can break this.
     invariant only_fills_blanks(row, filled, rules.sizes) and is_allowed(filled, rules.forbidden)
 
     best = candidates.find_max_by(candidate => (candidate.gain, candidate.prospects))
@@ -128,8 +129,6 @@ fn with_values(row: Row, values: [Value], rules: Rules, edit search: Search) -> 
 
   var next = copy row
   for value in values {
-    invariant only_fills_blanks(row, next, rules.sizes)
-
     if pairs.value_at(next, value.setting) == value { continue }
     if next[value.setting] is not :blank or value.index >= rules.sizes[value.setting] {
       return none

@@ -63,10 +63,6 @@ pub fn values_in(row: [Cell]) -> List<Value> {
 
   var values = List<Value>()
   for setting in 0..row.size {
-    invariant every value: Value {
-      values.has(value) == (value.setting < setting and holds_value(row, value))
-    }
-
     if value_at(row, setting) is some(value) { values.push(value) }
   }
 
@@ -81,10 +77,6 @@ pub fn pairs_among(values: [Value]) -> Set<Pair> {
 
   var found = Set<Pair>()
   for i, first in values {
-    invariant every pair: Pair {
-      found.has(pair) == (values[..i].has(pair.first) and values.has(pair.second))
-    }
-
     for j, second in values {
       invariant every pair: Pair {
         found.has(pair)

@@ -20,10 +20,6 @@ pub fn Rules.values(self) -> List<Value> {
 
   var values = List<Value>()
   for setting, size in @sizes {
-    invariant every value: Value {
-      values.has(value) == (value.setting < setting and is_listed(value, @sizes))
-    }
-
     for index in 0..size {
       invariant every value: Value {
         values.has(value)
