@@ -1,7 +1,7 @@
 # Notes
 
 ## Open questions
-- **Does a row with blank cells earn coverage?** The spec only says that a row with a forbidden pair earns none. So a partial row earns the pairs among the cells that it has, and the tester may run it with any allowed values in the rest.
+- **Does a row with blank cells earn coverage?** The spec only says that a row with a forbidden pair earns none. So a partial row earns the pairs among the cells that it has, and the tester may run it with any allowed values in the rest. That goes even for a partial row that can't be completed, which can then make a whole row redundant. Such a row is flagged, on the screen and in the export.
 - **Should a pair count if it isn't forbidden, but no whole test can hold it?** For example, iPhone may be forbidden with every payment method that Telugu allows. Such a pair stays in the total and in the list of uncovered pairs, so that nothing is hidden from the client.
 
 ## Rules that must always hold
@@ -12,3 +12,19 @@
 5. The pairs shown for a row are the ones that I'd lose by deleting it.
 6. The export has all my tests, and leaves out no pair that's still uncovered.
 7. My table is never lost: a change is saved or I'm told that it wasn't, and a file that can't be read is left alone.
+
+## Other rules
+- Names are trimmed, can't be blank or have control characters, and can't differ only in case from another setting, or from another value of the same setting.
+- A tester may type a forbidden pair, and is warned. Filling refuses that row until it's mended.
+- Filling changes only blanks. It keeps cells that it filled earlier, and choosing a value in one makes it typed.
+- Filling completes the row or changes nothing. A setting that has no values stays blank.
+- Filling the `new` line adds no row unless that covers a new pair.
+- A row that has a forbidden pair, can't be completed or has fewer than two values is labeled with that, and not as redundant.
+- Two equal rows are both redundant, and deleting one makes the other needed. So delete one at a time.
+- Deleting a value blanks its cells and drops its forbidden pairs. Deleting a setting drops its column and its forbidden pairs.
+- Forbidding a pair changes no row. Rows that have it just stop earning coverage.
+- Undo goes back to the start of this run, and no further.
+- Forbidden pairs can pose a puzzle that would take years to solve. So filling gives up after about a second, and says so. The search for impossible pairs and rows that can't be completed stops sooner. The Uncovered screen then says so, and some of those labels are missing, there and in the export.
+- The export has every row, with a note on those that are forbidden, partial or redundant. It replaces the last export. A name that a spreadsheet would run or change, such as `=1` or `1.10`, gets a `'` in front.
+- A change is saved within about a quarter of a second, and at exit. A failed save is shown and tried again. If it still fails at exit, the table is printed, and the exit code is 1.
+- One copy of the program can have a folder open at a time. It reads table.json only at the start, so edit that by hand only while it's closed.
