@@ -7,12 +7,35 @@ import ./rules { Rules }
 
 pub data Setting { name: Text, values: List<Text> }
 
+pub spec fn exists_in(settings: [Setting], value: Value) -> Bool {
+  value.setting < settings.size and value.index < settings[value.setting].values.size
+}
+
+// The row has one cell for each setting, and each is blank or has one of that setting's values.
+pub spec fn fits(row: [Cell], settings: [Setting]) -> Bool {
+  row.size == settings.size and every at in 0..row.size {
+    match row[at] {
+      :blank => true
+      :typed(index) | :filled(index) => index < settings[at].values.size
+    }
+  }
+}
+
 // Cells and pairs refer to values by position, so only this module may change a plan.
 pub type Plan {
   pub readonly settings: List<Setting> = [],
   pub readonly forbidden: Set<Pair> = Set(),
   pub readonly rows: List<Row> = [],
 }
+  // No row is out of line with the settings, and nothing refers to a value that isn't there.
+  claim every row in @rows { fits(row, @settings) }
+  claim every pair in @forbidden {
+    exists_in(@settings, pair.first) and exists_in(@settings, pair.second)
+  }
+
+  // The saved file refers to everything by name, so it would mix up two that had the same one.
+  claim @settings.all_distinct(setting => setting.name)
+  claim every setting in @settings { setting.values.all_distinct(name => name) }
 
 pub Plan is Equal
 
@@ -24,6 +47,8 @@ pub table BadName | message: Str {
 
 // Returns the name without the space around it.
 fn checked_name(typed: Str, others: [Text]) -> Text {
+  claim if succeeds { not others.has(result) }
+
   name = unicode.trim(typed)
   if name.is_empty() { fail BadName.blank }
   if name.chars.any(char => char.is_unsafe_to_print()) { fail BadName.unprintable }
@@ -83,7 +108,7 @@ pub fn Plan.rename_value(edit self, value: Value, name: Str) {
 pub fn Plan.remove_setting(edit self, setting: Size) {
   _ = @settings.remove(setting)
   for edit row in @rows { _ = row.remove(setting) }
-  @move_forbidden_pairs(value => Value {
+  @forbidden = moved_pairs(@forbidden, value => Value {
     ..value,
     setting: try after_removal(value.setting, setting),
   })
@@ -101,7 +126,7 @@ pub fn Plan.remove_value(edit self, removed: Value) {
     }
   }
 
-  @move_forbidden_pairs(value => {
+  @forbidden = moved_pairs(@forbidden, value => {
     if value.setting != removed.setting { return value }
     Value { ..value, index: try after_removal(value.index, removed.index) }
   })
@@ -113,9 +138,8 @@ fn after_removal(position: Size, removed: Size) -> Size? {
 }
 
 // Drops each pair that has a value with nowhere to go.
-fn Plan.move_forbidden_pairs(edit self, moved: fn(Value) -> Value?) {
-  kept = @forbidden.filter_map(pair => Pair.between(try moved(pair.first), try moved(pair.second)))
-  @forbidden = Set.of(kept)
+fn moved_pairs(all: Set<Pair>, moved: fn(Value) -> Value?) -> Set<Pair> {
+  Set.of(all.filter_map(pair => Pair.between(try moved(pair.first), try moved(pair.second))))
 }
 
 pub fn Plan.forbid(edit self, pair: Pair) {
