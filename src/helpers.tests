@@ -100,3 +100,9 @@ pub fn plan_with(given: Rules) -> Plan {
   for both in given.forbidden { made.forbid(both) }
   made
 }
+
+// A table of six rows, most of them partial, under random rules.
+pub fn random_plan(edit rng: random.Rng) -> Plan {
+  rules = random_rules(edit rng)
+  with_rows(plan_with(rules), List.filled_by(6, _ => random_row(edit rng, rules)))
+}

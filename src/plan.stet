@@ -2,7 +2,7 @@
 import unicode
 import ./coverage
 import ./fill
-import ./pairs { Cell, Pair, Row, Value, is_allowed }
+import ./pairs { Cell, Pair, Row, Value, holds_value, is_allowed }
 import ./rules { Rules }
 
 pub data Setting { name: Text, values: List<Text> }
@@ -18,6 +18,14 @@ pub spec fn fits(row: [Cell], settings: [Setting]) -> Bool {
       :blank => true
       :typed(index) | :filled(index) => index < settings[at].values.size
     }
+  }
+}
+
+// The name that a cell shows under this setting. A blank has none.
+pub spec fn name_in(cell: Cell, setting: Setting) -> Text? {
+  match cell {
+    :blank => none
+    :typed(index) | :filled(index) => setting.values.get(index)
   }
 }
 
@@ -104,8 +112,40 @@ pub fn Plan.rename_value(edit self, value: Value, name: Str) {
   @settings[value.setting].values[value.index] = checked_name(name, taken)
 }
 
+// Where the item that's now at this position was, before the one at `removed` was taken out.
+pub spec fn former(position: Int, removed: Int) -> Int {
+  if position < removed { position } else { position + 1 }
+}
+
+// `now` is the value that `was` stood for, before a setting was deleted.
+pub spec fn outlives_setting(was: Value, now: Value, removed: Int) -> Bool {
+  was.setting == former(now.setting, removed) and was.index == now.index
+}
+
+// `now` is the value that `was` stood for, before a value was deleted.
+pub spec fn outlives_value(was: Value, now: Value, removed: Value) -> Bool {
+  was.setting == now.setting
+    and was.index
+      == if now.setting == removed.setting { former(now.index, removed.index) } else { now.index }
+}
+
 // Its cells and its forbidden pairs go with it.
 pub fn Plan.remove_setting(edit self, setting: Size) {
+  require setting < @settings.size
+
+  // Only its own column goes.
+  claim @settings == (old @settings).without(setting)
+  claim @rows.size == old @rows.size
+  claim every at, row in @rows { row == (old @rows)[at].without(setting) }
+
+  // Two values that are left are forbidden together just if they were before.
+  claim every now: Pair {
+    @forbidden.has(now) == any was in old @forbidden {
+      outlives_setting(was.first, now.first, setting)
+        and outlives_setting(was.second, now.second, setting)
+    }
+  }
+
   _ = @settings.remove(setting)
   for edit row in @rows { _ = row.remove(setting) }
   @forbidden = moved_pairs(@forbidden, value => Value {
@@ -116,6 +156,38 @@ pub fn Plan.remove_setting(edit self, setting: Size) {
 
 // Cells that had it become blank, and its forbidden pairs go with it.
 pub fn Plan.remove_value(edit self, removed: Value) {
+  require @has_value(removed)
+
+  // Only its own name goes.
+  claim @settings.size == old @settings.size
+  claim every at, was in old @settings {
+    @settings[at].name == was.name
+      and @settings[at].values
+        == if at == removed.setting { was.values.without(removed.index) } else { was.values }
+  }
+
+  // Every other cell shows the name that it did, and is still typed or still filled.
+  claim @rows.size == old @rows.size
+  claim every at, row in old @rows {
+    every setting, was in row {
+      if was is :blank or (setting == removed.setting and holds_value(row, removed)) {
+        @rows[at][setting] is :blank
+      } else {
+        (@rows[at][setting] is :typed(_)) == (was is :typed(_))
+          and name_in(@rows[at][setting], @settings[setting])
+            == name_in(was, (old @settings)[setting])
+      }
+    }
+  }
+
+  // Two values that are left are forbidden together just if they were before.
+  claim every now: Pair {
+    @forbidden.has(now) == any was in old @forbidden {
+      outlives_value(was.first, now.first, removed)
+        and outlives_value(was.second, now.second, removed)
+    }
+  }
+
   _ = @settings[removed.setting].values.remove(removed.index)
   for edit row in @rows {
     edit cell = row[removed.setting]

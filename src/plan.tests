@@ -1,3 +1,4 @@
+import random
 import ./helpers { client, pair, row }
 
 test "a name is trimmed, and may be in any script" {
@@ -88,4 +89,24 @@ test "removing a setting leaves every other cell and forbidden pair meaning what
   expected = by_name(plan, plan.settings[setting].values)
   plan.remove_setting(setting)
   expect by_name(plan, []) == expected and plan.rows.all(cells => cells.size == 2)
+}
+
+test "deleting values and settings in any order leaves the rest meaning what it did" (seed: u64) {
+  var rng = random.new(seed)
+  var plan = helpers.random_plan(edit rng)
+  for value in plan.rules().values() { plan.rename_value(value, plan.label(value)) }
+
+  while not plan.settings.is_empty() {
+    setting = rng.below(plan.settings.size)
+    names = copy plan.settings[setting].values
+    index = rng.below(names.size + 1)
+    expected = by_name(plan, if index < names.size { names[index..=index] } else { names })
+    if index < names.size {
+      plan.remove_value(Value { setting, index })
+    } else {
+      plan.remove_setting(setting)
+    }
+
+    expect by_name(plan, []) == expected
+  }
 }
