@@ -90,23 +90,69 @@ pub fn Plan.label(self, value: Value) -> Text {
 pub fn Plan.describe(self, pair: Pair) -> Text { "{@label(pair.first)} + {@label(pair.second)}" }
 
 pub fn Plan.add_setting(edit self, name: Str) {
+  // Each row gains a blank at its end, and all else stays where it was.
+  claim if succeeds { @settings.size == old @settings.size + 1 }
+  claim (old @settings).is_prefix_of(@settings) and identical(@forbidden, old @forbidden)
+  claim @rows.size == old @rows.size
+  claim every at, row in old @rows {
+    @rows[at] == if succeeds { row + [:blank] } else { row }
+  }
+
   taken = @settings.map(setting => setting.name)
   @settings.push(Setting { name: checked_name(name, taken), values: [] })
   for edit row in @rows { row.push(:blank) }
 }
 
 pub fn Plan.add_value(edit self, setting: Size, name: Str) {
+  require setting < @settings.size
+
+  // It goes last, so that no cell or forbidden pair comes to mean another value.
+  claim identical(self, Plan { ..old self, settings: @settings })
+  claim @settings.size == old @settings.size
+  claim every at, was in old @settings {
+    @settings[at].name == was.name and was.values.is_prefix_of(@settings[at].values)
+  }
+
+  claim if succeeds {
+    @settings[setting].values.size == (old @settings)[setting].values.size + 1
+  }
+
   edit values = @settings[setting].values
   values.push(checked_name(name, values))
 }
 
 pub fn Plan.rename_setting(edit self, setting: Size, name: Str) {
+  require setting < @settings.size
+
+  // Nothing but that name changes.
+  claim identical(self, Plan { ..old self, settings: @settings })
+  claim @settings.size == old @settings.size
+  claim every at, was in old @settings {
+    @settings[at].values == was.values and (at == setting or @settings[at].name == was.name)
+  }
+
   var taken = @settings.map(other => other.name)
   _ = taken.remove(setting)
   @settings[setting].name = checked_name(name, taken)
 }
 
 pub fn Plan.rename_value(edit self, value: Value, name: Str) {
+  require @has_value(value)
+
+  // Nothing but that name changes.
+  claim identical(self, Plan { ..old self, settings: @settings })
+  claim @settings.size == old @settings.size
+  claim every at, was in old @settings {
+    now = @settings[at]
+    now.name == was.name
+      and now.values
+        == if at == value.setting {
+          was.values.with_item_at(value.index, @name_of(value))
+        } else {
+          was.values
+        }
+  }
+
   var taken = copy @settings[value.setting].values
   _ = taken.remove(value.index)
   @settings[value.setting].values[value.index] = checked_name(name, taken)
@@ -217,10 +263,24 @@ fn moved_pairs(all: Set<Pair>, moved: fn(Value) -> Value?) -> Set<Pair> {
 pub fn Plan.forbid(edit self, pair: Pair) {
   require @has_value(pair.first) and @has_value(pair.second)
 
+  claim every other: Pair {
+    @forbidden.has(other) == (other == pair or (old @forbidden).has(other))
+  }
+
+  claim @rows == old @rows and @settings == old @settings
+
   @forbidden.add(pair)
 }
 
-pub fn Plan.allow(edit self, pair: Pair) { @forbidden.retain(other => other != pair) }
+pub fn Plan.allow(edit self, pair: Pair) {
+  claim every other: Pair {
+    @forbidden.has(other) == (other != pair and (old @forbidden).has(other))
+  }
+
+  claim @rows == old @rows and @settings == old @settings
+
+  @forbidden.retain(other => other != pair)
+}
 
 pub fn Plan.add_row(edit self) { @rows.push(pairs.blank_row(@settings.size)) }
 
@@ -233,12 +293,25 @@ pub fn Plan.remove_row(edit self, at: Size) {
 }
 
 pub fn Plan.set_cell(edit self, at: Size, setting: Size, cell: Cell) {
+  require at < @rows.size and setting < @settings.size
   require if cell.index() is some(index) { @has_value(Value { setting, index }) }
+
+  claim identical(self, Plan { ..old self, rows: @rows })
+  claim @rows == (old @rows).with_item_at(at, (old @rows)[at].with_item_at(setting, cell))
 
   @rows[at][setting] = cell
 }
 
 pub fn Plan.clear_filled_cells(edit self, at: Size) {
+  require at < @rows.size
+
+  // The row keeps every typed cell and nothing else, and the rest of the plan is left alone.
+  claim identical(self, Plan { ..old self, rows: @rows }) and @rows.size == old @rows.size
+  claim every other in 0..@rows.size { other == at or @rows[other] == (old @rows)[other] }
+  claim every setting, cell in (old @rows)[at] {
+    @rows[at][setting] == if cell is :typed(_) { cell } else { :blank }
+  }
+
   for edit cell in @rows[at] {
     if cell is :filled(_) { cell = :blank }
   }
