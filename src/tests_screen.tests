@@ -1,3 +1,4 @@
+import random
 import ./driver { Driver, down, escape, left, right }
 import ./helpers { client, row }
 
@@ -60,6 +61,18 @@ test "f fills around the typed cells, and c takes back only what it filled" {
   expect driver.press("f").contains("no cell left to fill")
   driver.press("c")
   expect driver.plan().rows == [row("B__")]
+}
+
+test "f and then c leave the selected row its typed cells, and no other row changes" (seed: u64) {
+  var rng = random.new(seed)
+  plan = helpers.random_plan(edit rng)
+  at = rng.below(plan.rows.size)
+  var expected = copy plan.rows
+  expected[at] = plan.rows[at].map(cell => if cell is :typed(_) { cell } else { :blank })
+
+  var driver = Driver.new(plan)
+  driver.press(down.repeat(at) + each("c", "fc"))
+  expect driver.plan().rows == expected
 }
 
 test "holding f on the last line adds rows until every pair is covered" {

@@ -4,6 +4,7 @@ import ./driver { Driver, down, escape, left, right, up }
 import ./helpers { client }
 import ./pairs { Row }
 import ./plan { Plan }
+import ./plan_file
 
 // Some keys are listed more than once, so that runs spend most of their time on the table.
 const single_keys = "123334acdfffprsuU  \r\r\x7f"
@@ -61,5 +62,53 @@ test "the rules hold whatever is pressed, on a screen of any size" (seed: u64) {
     driver.press(key)
     check_report(driver.app)
     if key == "f" { check_filling(before, driver.plan()) }
+  }
+}
+
+// Each of these makes at most one change, and leaves no dialog open.
+const edits: List<Text> = [
+  "3f",
+  "3{down}f",
+  "3{right} ",
+  "3{left}\x7f",
+  "3{up}c",
+  "3d",
+  "1{down}d",
+  "1{up}r2\r{escape}",
+  "1sNetwork\r{escape}",
+  "1a5G\r{escape}",
+  "2d",
+  "2a{down}\r\r{escape}",
+  "4\r",
+]
+
+// The plans are compared as they'd be saved, so even the order of the forbidden pairs counts.
+test "u and U go back and forth through the very tables that were there" (seed: u64) {
+  var rng = random.new(seed)
+  var driver = Driver.new(client(["AaA", "Bb_", "_Cb"], forbidden: ["B_A", "_BB", "AC"]))
+  var history: List<Text> = [plan_file.encode(driver.plan())], at = 0
+  for _ in 0..40 {
+    match rng.below(4) {
+      0 => {
+        expect driver.press("u").contains(if at > 0 { "Undone." } else { "Nothing to undo." })
+        if at > 0 { at -= 1 }
+      }
+      1 => {
+        has_later = at < history.size - 1
+        expect driver.press("U").contains(if has_later { "Redone." } else { "Nothing to redo." })
+        if has_later { at += 1 }
+      }
+      else => {
+        driver.press(edits[rng.below(edits.size)])
+        saved = plan_file.encode(driver.plan())
+        if saved != history[at] {
+          at += 1
+          history.truncate(at)
+          history.push(saved)
+        }
+      }
+    }
+
+    expect plan_file.encode(driver.plan()) == history[at]
   }
 }
