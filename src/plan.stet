@@ -68,6 +68,9 @@ fn checked_name(typed: Str, others: [Text]) -> Text {
 pub fn Plan.new() -> Plan { Plan {} }
 
 pub fn Plan.rules(self) -> Rules {
+  claim identical(result.forbidden, @forbidden) and result.sizes.size == @settings.size
+  claim every at, setting in @settings { result.sizes[at] == setting.values.size }
+
   Rules { sizes: @settings.map(setting => setting.values.size), forbidden: @forbidden }
 }
 

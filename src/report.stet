@@ -2,7 +2,7 @@
 import ./coverage { is_covered, is_lost_without, without }
 import ./pairs { Pair, Row, is_allowed }
 import ./plan { Plan }
-import ./rules { OutOfSteps, Search }
+import ./rules { OutOfSteps, Rules, Search, can_be_completed, can_be_tested }
 
 // A report is made after every edit, so it may search for only a small part of a second.
 const max_steps = 3_000_000
@@ -61,6 +61,16 @@ pub fn Report.of(plan: Plan) -> Report {
         and not is_covered(plan.rows, plan.forbidden, pair))
   }
 
+  // No test that could be run has a pair that's called impossible, so nobody skips one in error.
+  claim every pair in result.impossible {
+    result.uncovered.has(pair) and not can_be_tested(pair, plan.rules())
+  }
+
+  // No way to fill the blanks of a row that's called a dead end gives a test that could be run.
+  claim every at, row in result.rows {
+    if row.status is :dead_end { not can_be_completed(plan.rows[at], plan.rules()) }
+  }
+
   current = plan.rules()
   measured = coverage.measure(plan.rows, plan.forbidden)
   uncovered = measured.uncovered(current.values(), plan.forbidden)
@@ -99,7 +109,10 @@ type Obstacles {
   is_fully_searched: Bool = true,
 }
 
-fn find_obstacles(rows: [Row], uncovered: Set<Pair>, current: rules.Rules) -> Obstacles {
+fn find_obstacles(rows: [Row], uncovered: Set<Pair>, current: Rules) -> Obstacles {
+  claim every at in result.dead_ends { at < rows.size and not can_be_completed(rows[at], current) }
+  claim every pair in result.impossible { uncovered.has(pair) and not can_be_tested(pair, current) }
+
   var found = Obstacles {}, search = Search.new(current, max_steps)
   {
     for at, row in rows {

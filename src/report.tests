@@ -1,3 +1,4 @@
+import random
 import ./helpers { client, pair, pair_set }
 
 fn statuses(plan: Plan) -> List<Status> { Report.of(plan).rows.map(row => row.status) }
@@ -23,4 +24,18 @@ test "an empty plan has nothing to cover" { expect Report.of(Plan.new()).pair_co
 test "a search that runs out of steps says so, and calls nothing impossible" {
   report = Report.of(helpers.plan_with(helpers.pigeonholes(12)))
   expect not report.is_fully_searched and report.impossible.is_empty()
+}
+
+test "the labels agree with a list of every whole test" (seed: u64) {
+  var rng = random.new(seed)
+  plan = helpers.random_plan(edit rng)
+  report = Report.of(plan)
+  wholes = helpers.all_completions(pairs.blank_row(plan.settings.size), plan.rules())
+  expect report.is_fully_searched
+  expect report.impossible
+    == report.uncovered.filter(both => not wholes.any(whole => pairs.has_pair(whole, both)))
+  for at, row in report.rows {
+    is_stuck = helpers.all_completions(plan.rows[at], plan.rules()).is_empty()
+    expect (row.status is :dead_end | :forbidden(_)) == is_stuck
+  }
 }

@@ -1,10 +1,46 @@
 // What a test may hold, and a search for whether a partial one can be completed.
-import ./pairs { Pair, Value }
+import ./pairs { Cell, Pair, Row, Value, holds, holds_value, is_allowed }
 
 pub data Rules {
   // How many values each setting has.
   sizes: List<Size>,
   forbidden: Set<Pair>,
+}
+
+// A test that could be run: each setting that has values has one of them, and no pair is forbidden.
+pub spec fn is_whole_test(row: [Cell], rules: Rules) -> Bool {
+  row.size == rules.sizes.size and is_allowed(row, rules.forbidden) and every at in 0..row.size {
+    match row[at] {
+      :blank => rules.sizes[at] == 0
+      :typed(index) | :filled(index) => index < rules.sizes[at]
+    }
+  }
+}
+
+// `after` has each value that `before` has.
+pub spec fn keeps_values(before: [Cell], after: [Cell]) -> Bool {
+  every value: Value {
+    if holds_value(before, value) { holds_value(after, value) }
+  }
+}
+
+pub spec fn can_be_completed(row: [Cell], rules: Rules) -> Bool {
+  any whole: Row { is_whole_test(whole, rules) and keeps_values(row, whole) }
+}
+
+pub spec fn can_be_tested(pair: Pair, rules: Rules) -> Bool {
+  any whole: Row { is_whole_test(whole, rules) and holds(whole, pair) }
+}
+
+pub spec fn holds_all(row: [Cell], values: [Value]) -> Bool {
+  every value in values { holds_value(row, value) }
+}
+
+// The row has one value from each list.
+spec fn chooses_from(row: [Cell], options: [List<Value>]) -> Bool {
+  every values in options {
+    any value in values { holds_value(row, value) }
+  }
 }
 
 pub fn Rules.values_of(self, setting: Size) -> List<Value> {
@@ -40,16 +76,37 @@ pub fn Rules.forbids(self, a: Value, b: Value) -> Bool { pairs.has_both(@forbidd
 // the screen for years. This says that it stopped without an answer.
 pub data OutOfSteps {}
 
+// These are all the values of one setting, which has some.
+spec fn is_whole_setting(values: [Value], sizes: [Size]) -> Bool {
+  values.size > 0
+    and values[0].setting < sizes.size
+    and values.size == sizes[values[0].setting]
+    and every index, value in values { value.setting == values[0].setting and value.index == index }
+}
+
+proof fn whole_tests_choose(row: [Cell], values: [Value], rules: Rules) {
+  require is_whole_test(row, rules) and is_whole_setting(values, rules.sizes)
+
+  claim any value in values { holds_value(row, value) }
+
+  if row[values[0].setting] is :typed(index) | :filled(index) {
+    prove holds_value(row, values[index])
+  }
+}
+
 pub type Search {
-  rules: read Rules,
+  pub readonly rules: read Rules,
   // The values of each setting that could be left with none. The other settings have a value that
   // goes with everything, so they needn't be searched.
   at_risk: List<List<Value>>,
   steps_left: Int,
 }
+  claim every values in @at_risk { is_whole_setting(values, @rules.sizes) }
 
 // All of the search's calls share `max_steps`. A step is about one lookup of a pair.
 pub fn Search.new(rules: Rules, max_steps: Int) -> Search {
+  claim identical(result.rules, rules)
+
   var restricted = Set<Value>()
   for pair in rules.forbidden { restricted.extend([pair.first, pair.second]) }
 
@@ -61,15 +118,49 @@ pub fn Search.new(rules: Rules, max_steps: Int) -> Search {
 // Says whether every other setting can be given a value without making a forbidden pair. It doesn't
 // look for one among the chosen values, and it skips a setting that has no values.
 pub fn Search.can_complete(edit self, chosen: [Value]) -> Bool {
+  claim identical(@rules, old @rules)
+
+  // It never says no while some whole test has these values.
+  claim if succeeds and not result {
+    every row: Row { not (is_whole_test(row, @rules) and holds_all(row, chosen)) }
+  }
+
   open = @at_risk.filter(values => not chosen.any(value => value.setting == values[0].setting))
+  prove every row: Row {
+    if is_whole_test(row, @rules) {
+      every values in open {
+        any value in values { holds_value(row, value) }
+      }
+    }
+  } by {
+    prove every values in open {
+      any value in values { holds_value(row, value) }
+    } by {
+      whole_tests_choose(row, values, @rules)
+    }
+  }
+
   @can_choose(@narrowed(open, chosen))
 }
 
 // Says whether one value can be chosen from each list.
 fn Search.can_choose(edit self, take options: List<List<Value>>) -> Bool {
+  claim identical(@rules, old @rules)
+  claim if succeeds and not result {
+    every row: Row {
+      not (is_allowed(row, @rules.forbidden) and chooses_from(row, old options))
+    }
+  }
+
   shortest = options.find_min_by(values => values.size) else return true
   values = options.remove(shortest)
-  for value in values {
+  for at, value in values {
+    invariant every row: Row {
+      if is_allowed(row, @rules.forbidden) and chooses_from(row, options) {
+        every tried in values[..at] { not holds_value(row, tried) }
+      }
+    }
+
     rest = @narrowed(options, [value])
 
     // No other value could do better than one that rules nothing out.
@@ -82,6 +173,17 @@ fn Search.can_choose(edit self, take options: List<List<Value>>) -> Bool {
 
 // Returns the options that go with all of the chosen values.
 fn Search.narrowed(edit self, options: [List<Value>], chosen: [Value]) -> List<List<Value>> {
+  claim identical(@rules, old @rules)
+  claim if succeeds {
+    every row: Row {
+      if is_allowed(row, @rules.forbidden)
+          and holds_all(row, chosen)
+          and chooses_from(row, options) {
+        chooses_from(row, result)
+      }
+    }
+  }
+
   @steps_left -= options.sum(values => values.size) * chosen.size
   if @steps_left < 0 { fail OutOfSteps {} }
   options.map(
