@@ -2,7 +2,9 @@
 import ./coverage { is_covered, is_lost_without, without }
 import ./pairs { Pair, Row, is_allowed }
 import ./plan { Plan }
-import ./rules { OutOfSteps, Rules, Search, can_be_completed, can_be_tested }
+import ./rules {
+  OutOfSteps, Rules, Search, can_be_completed, can_be_tested, is_allowed_pair, is_partial_row,
+}
 
 // A report is made after every edit, so it may search for only a small part of a second.
 const max_steps = 3_000_000
@@ -71,6 +73,19 @@ pub fn Report.of(plan: Plan) -> Report {
     if row.status is :dead_end { not can_be_completed(plan.rows[at], plan.rules()) }
   }
 
+  // Unless the search stopped early, neither label is missing.
+  claim if result.is_fully_searched {
+    every pair in result.uncovered {
+      result.impossible.has(pair) or can_be_tested(pair, plan.rules())
+    }
+  }
+
+  claim if result.is_fully_searched {
+    every at, row in result.rows {
+      row.status is :forbidden(_) | :dead_end or can_be_completed(plan.rows[at], plan.rules())
+    }
+  }
+
   current = plan.rules()
   measured = coverage.measure(plan.rows, plan.forbidden)
   uncovered = measured.uncovered(current.values(), plan.forbidden)
@@ -112,6 +127,19 @@ type Obstacles {
 fn find_obstacles(rows: [Row], uncovered: Set<Pair>, current: Rules) -> Obstacles {
   claim every at in result.dead_ends { at < rows.size and not can_be_completed(rows[at], current) }
   claim every pair in result.impossible { uncovered.has(pair) and not can_be_tested(pair, current) }
+  claim if result.is_fully_searched {
+    every at, row in rows {
+      if is_partial_row(row, current) { result.dead_ends.has(at) or can_be_completed(row, current) }
+    }
+  }
+
+  claim if result.is_fully_searched {
+    every pair in uncovered {
+      if is_allowed_pair(pair, current) {
+        result.impossible.has(pair) or can_be_tested(pair, current)
+      }
+    }
+  }
 
   var found = Obstacles {}, search = Search.new(current, max_steps)
   {

@@ -1,6 +1,8 @@
 // What a test may hold, and a search for whether a partial one can be completed.
 import ./pairs { Cell, Pair, Row, Value, holds, holds_value, is_allowed }
 
+part proofs/rules
+
 pub data Rules {
   // How many values each setting has.
   sizes: List<Size>,
@@ -36,11 +38,32 @@ pub spec fn holds_all(row: [Cell], values: [Value]) -> Bool {
   every value in values { holds_value(row, value) }
 }
 
-// The row has one value from each list.
-spec fn chooses_from(row: [Cell], options: [List<Value>]) -> Bool {
-  every values in options {
-    any value in values { holds_value(row, value) }
+pub spec fn can_hold(values: [Value], rules: Rules) -> Bool {
+  any whole: Row { is_whole_test(whole, rules) and holds_all(whole, values) }
+}
+
+pub spec fn go_together(values: [Value], forbidden: Set<Pair>) -> Bool {
+  every pair in forbidden { not (values.has(pair.first) and values.has(pair.second)) }
+}
+
+// The values exist, no setting has two of them, and they make no forbidden pair.
+pub spec fn is_partial_test(values: [Value], rules: Rules) -> Bool {
+  go_together(values, rules.forbidden) and every a in values {
+    is_listed(a, rules.sizes) and every b in values { a.setting != b.setting or a == b }
   }
+}
+
+// The row's values exist, and make no forbidden pair.
+pub spec fn is_partial_row(row: [Cell], rules: Rules) -> Bool {
+  is_allowed(row, rules.forbidden) and every value: Value {
+    if holds_value(row, value) { is_listed(value, rules.sizes) }
+  }
+}
+
+pub spec fn is_allowed_pair(pair: Pair, rules: Rules) -> Bool {
+  is_listed(pair.first, rules.sizes)
+    and is_listed(pair.second, rules.sizes)
+    and not rules.forbidden.has(pair)
 }
 
 pub fn Rules.values_of(self, setting: Size) -> List<Value> {
@@ -76,24 +99,6 @@ pub fn Rules.forbids(self, a: Value, b: Value) -> Bool { pairs.has_both(@forbidd
 // the screen for years. This says that it stopped without an answer.
 pub data OutOfSteps {}
 
-// These are all the values of one setting, which has some.
-spec fn is_whole_setting(values: [Value], sizes: [Size]) -> Bool {
-  values.size > 0
-    and values[0].setting < sizes.size
-    and values.size == sizes[values[0].setting]
-    and every index, value in values { value.setting == values[0].setting and value.index == index }
-}
-
-proof fn whole_tests_choose(row: [Cell], values: [Value], rules: Rules) {
-  require is_whole_test(row, rules) and is_whole_setting(values, rules.sizes)
-
-  claim any value in values { holds_value(row, value) }
-
-  if row[values[0].setting] is :typed(index) | :filled(index) {
-    prove holds_value(row, values[index])
-  }
-}
-
 pub type Search {
   pub readonly rules: read Rules,
   // The values of each setting that could be left with none. The other settings have a value that
@@ -102,6 +107,7 @@ pub type Search {
   steps_left: Int,
 }
   claim every values in @at_risk { is_whole_setting(values, @rules.sizes) }
+  claim leaves_out_no_risk(@at_risk, @rules)
 
 // All of the search's calls share `max_steps`. A step is about one lookup of a pair.
 pub fn Search.new(rules: Rules, max_steps: Int) -> Search {
@@ -111,7 +117,22 @@ pub fn Search.new(rules: Rules, max_steps: Int) -> Search {
   for pair in rules.forbidden { restricted.extend([pair.first, pair.second]) }
 
   var at_risk = List.filled_by(rules.sizes.size, setting => rules.values_of(setting))
+  spec all = at_risk
   at_risk.retain(values => not values.is_empty() and values.all(value => restricted.has(value)))
+  prove every value: Value {
+    restricted.has(value) or is_free(value.setting, value.index, rules.forbidden)
+  }
+
+  prove every setting, size in rules.sizes {
+    size == 0
+      or at_risk.has(all[setting])
+      or any index in 0..size { is_free(setting, index, rules.forbidden) }
+  } by {
+    if all[setting].find_where(value => not restricted.has(value)) is some(index) {
+      prove is_free(setting, index, rules.forbidden)
+    }
+  }
+
   Search { rules, at_risk, steps_left: max_steps }
 }
 
@@ -120,27 +141,15 @@ pub fn Search.new(rules: Rules, max_steps: Int) -> Search {
 pub fn Search.can_complete(edit self, chosen: [Value]) -> Bool {
   claim identical(@rules, old @rules)
 
-  // It never says no while some whole test has these values.
-  claim if succeeds and not result {
-    every row: Row { not (is_whole_test(row, @rules) and holds_all(row, chosen)) }
-  }
+  // It says no only if no whole test has these values, and yes only if one does.
+  claim if succeeds and not result { not can_hold(chosen, @rules) }
+  claim if succeeds and result and is_partial_test(chosen, @rules) { can_hold(chosen, @rules) }
 
   open = @at_risk.filter(values => not chosen.any(value => value.setting == values[0].setting))
-  prove every row: Row {
-    if is_whole_test(row, @rules) {
-      every values in open {
-        any value in values { holds_value(row, value) }
-      }
-    }
-  } by {
-    prove every values in open {
-      any value in values { holds_value(row, value) }
-    } by {
-      whole_tests_choose(row, values, @rules)
-    }
-  }
-
-  @can_choose(@narrowed(open, chosen))
+  rest = @narrowed(open, chosen)
+  proof whole_tests_choose(open, @rules)
+  proof solutions_make_tests(@at_risk, open, rest, chosen, @rules)
+  @can_choose(rest)
 }
 
 // Says whether one value can be chosen from each list.
@@ -150,6 +159,12 @@ fn Search.can_choose(edit self, take options: List<List<Value>>) -> Bool {
     every row: Row {
       not (is_allowed(row, @rules.forbidden) and chooses_from(row, old options))
     }
+  }
+
+  claim if succeeds and result { is_solvable(old options, @rules.forbidden) }
+
+  if options.is_empty() {
+    proof solved_by(Picks { values: [] }, options, @rules.forbidden)
   }
 
   shortest = options.find_min_by(values => values.size) else return true
@@ -162,6 +177,7 @@ fn Search.can_choose(edit self, take options: List<List<Value>>) -> Bool {
     }
 
     rest = @narrowed(options, [value])
+    proof one_more_pick(old options, shortest, value, rest, @rules.forbidden)
 
     // No other value could do better than one that rules nothing out.
     if rest == options { return @can_choose(rest) }
@@ -174,6 +190,7 @@ fn Search.can_choose(edit self, take options: List<List<Value>>) -> Bool {
 // Returns the options that go with all of the chosen values.
 fn Search.narrowed(edit self, options: [List<Value>], chosen: [Value]) -> List<List<Value>> {
   claim identical(@rules, old @rules)
+  claim if succeeds { is_narrowing(result, options, chosen, @rules.forbidden) }
   claim if succeeds {
     every row: Row {
       if is_allowed(row, @rules.forbidden)
