@@ -1,6 +1,6 @@
 // Fills a row's blank cells greedily, with the values that cover the most new pairs.
-import ./pairs { Cell, Pair, Row, Value, is_allowed }
-import ./rules { Rules, Search }
+import ./pairs { Cell, Pair, Row, Value, holds, holds_value, is_allowed }
+import ./rules { Rules, Search, can_be_completed, holds_all, is_whole_test, keeps_values }
 
 // About a second of searching.
 const max_steps = 50_000_000
@@ -20,6 +20,13 @@ pub spec fn is_complete(row: [Cell], sizes: [Size]) -> Bool {
   row.size == sizes.size and every at in 0..row.size { row[at] is not :blank or sizes[at] == 0 }
 }
 
+// Some way to fill the row's blanks gives a whole test that has this pair.
+pub spec fn can_gain(row: [Cell], pair: Pair, rules: Rules) -> Bool {
+  any whole: Row {
+    is_whole_test(whole, rules) and keeps_values(row, whole) and holds(whole, pair)
+  }
+}
+
 // Returns the row with its blanks filled. If any way to fill it covers one of the `wanted` pairs,
 // this one does.
 pub fn complete(row: Row, rules: Rules, wanted: Set<Pair>) -> Row {
@@ -28,6 +35,11 @@ pub fn complete(row: Row, rules: Rules, wanted: Set<Pair>) -> Row {
   claim if succeeds { only_fills_blanks(row, result, rules.sizes) }
   claim if succeeds {
     is_allowed(result, rules.forbidden) and is_complete(result, rules.sizes)
+  }
+
+  claim if fails Refusal(_) { not can_be_completed(row, rules) }
+  claim if succeeds and (any pair in wanted { can_gain(row, pair, rules) }) {
+    any pair in wanted { holds(result, pair) }
   }
 
   if pairs.forbidden_pair_in(row, rules.forbidden) is some(pair) { fail Refusal.forbidden(pair) }
@@ -39,6 +51,9 @@ pub fn complete(row: Row, rules: Rules, wanted: Set<Pair>) -> Row {
 
   // The greedy choices were drawn to pairs that can't be had, so start from one that can.
   for pair in wanted {
+    invariant identical(search.rules, rules)
+    invariant every tried in wanted { _rest.has(tried) or not can_gain(row, tried, rules) }
+
     if with_values(row, [pair.first, pair.second], rules, edit search) is some(seeded) {
       return fill_greedily(seeded, rules, wanted, edit search)
     }
@@ -58,7 +73,9 @@ type Candidate {
 // The row has to be one that can be completed. Each choice keeps it so, and none is taken back.
 fn fill_greedily(row: Row, rules: Rules, wanted: Set<Pair>, edit search: Search) -> Row {
   proved require row.size == rules.sizes.size and is_allowed(row, rules.forbidden)
+  proved require identical(search.rules, rules)
 
+  claim identical(search.rules, old search.rules)
   claim if succeeds { only_fills_blanks(row, result, rules.sizes) }
   claim if succeeds {
     is_allowed(result, rules.forbidden) and is_complete(result, rules.sizes)
@@ -121,14 +138,28 @@ fn drop_prospects(edit candidates: [Candidate], settled: [Value], wanted: Set<Pa
 // Returns the row with these values in it. Returns none if another value is in the way, or if they
 // make a forbidden pair or a dead end.
 fn with_values(row: Row, values: [Value], rules: Rules, edit search: Search) -> Row? {
-  proved require row.size == rules.sizes.size
+  proved require row.size == rules.sizes.size and identical(search.rules, rules)
 
+  claim identical(search.rules, rules)
   claim if succeeds and result is some(next) {
-    only_fills_blanks(row, next, rules.sizes) and is_allowed(next, rules.forbidden)
+    only_fills_blanks(row, next, rules.sizes)
+      and is_allowed(next, rules.forbidden)
+      and holds_all(next, values)
+  }
+
+  claim if succeeds and result is none {
+    every whole: Row {
+      not (is_whole_test(whole, rules) and keeps_values(row, whole) and holds_all(whole, values))
+    }
   }
 
   var next = copy row
-  for value in values {
+  for at, value in values {
+    invariant only_fills_blanks(row, next, rules.sizes)
+    invariant every held: Value {
+      holds_value(next, held) == (holds_value(row, held) or values[..at].has(held))
+    }
+
     if pairs.value_at(next, value.setting) == value { continue }
     if next[value.setting] is not :blank or value.index >= rules.sizes[value.setting] {
       return none

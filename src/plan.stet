@@ -1,9 +1,9 @@
 // All that the tester has entered: the settings and their values, the forbidden pairs and the rows.
 import unicode
-import ./coverage
+import ./coverage { is_covered }
 import ./fill
-import ./pairs { Cell, Pair, Row, Value, holds_value, is_allowed }
-import ./rules { Rules }
+import ./pairs { Cell, Pair, Row, Value, holds, holds_value, is_allowed }
+import ./rules { Rules, can_be_completed }
 
 pub data Setting { name: Text, values: List<Text> }
 
@@ -334,6 +334,20 @@ pub fn Plan.fill_row(edit self, at: Size) {
   claim if succeeds { is_allowed(@rows[at], @forbidden) }
   claim if succeeds {
     every setting, cell in @rows[at] { cell is not :blank or @settings[setting].values.is_empty() }
+  }
+
+  // A row is refused only if it can't be completed. One that's filled covers a new pair, if any way
+  // to fill it would have.
+  claim if fails fill.Refusal(_) { not can_be_completed(@rows[at], @rules()) }
+  claim if succeeds {
+    every pair: Pair {
+      if not is_covered(old @rows, @forbidden, pair)
+          and fill.can_gain((old @rows)[at], pair, @rules()) {
+        any gained: Pair {
+          holds(@rows[at], gained) and not is_covered(old @rows, @forbidden, gained)
+        }
+      }
+    }
   }
 
   current = @rules()
