@@ -1,10 +1,12 @@
 // What the screen and the export say about a plan.
 import ./coverage { is_covered, is_lost_without, without }
 import ./pairs { Pair, Row, is_allowed }
-import ./plan { Plan }
+import ./plan { Plan, exists_in }
 import ./rules {
   OutOfSteps, Rules, Search, can_be_completed, can_be_tested, is_allowed_pair, is_partial_row,
 }
+
+part proofs/report
 
 // A report is made after every edit, so it may search for only a small part of a second.
 const max_steps = 3_000_000
@@ -27,6 +29,19 @@ pub data Report {
   // If this is false, the search ran out of steps, and may have missed impossible pairs and dead
   // ends.
   is_fully_searched: Bool,
+}
+
+pub spec fn are_the_covered_pairs(all: Set<Pair>, plan: Plan) -> Bool {
+  every pair: Pair { all.has(pair) == is_covered(plan.rows, plan.forbidden, pair) }
+}
+
+pub spec fn are_the_allowed_pairs(all: Set<Pair>, plan: Plan) -> Bool {
+  every pair: Pair {
+    all.has(pair)
+      == (exists_in(plan.settings, pair.first)
+        and exists_in(plan.settings, pair.second)
+        and not plan.forbidden.has(pair))
+  }
 }
 
 pub fn Report.of(plan: Plan) -> Report {
@@ -86,6 +101,18 @@ pub fn Report.of(plan: Plan) -> Report {
     }
   }
 
+  // The count is the size of the set of covered pairs, so one that several rows hold counts once.
+  claim every covered: Set<Pair> {
+    if are_the_covered_pairs(covered, plan) { result.covered_count == covered.size }
+  }
+
+  // The total has each pair of values that isn't forbidden, whatever the rows are.
+  claim every allowed: Set<Pair> {
+    if are_the_allowed_pairs(allowed, plan) {
+      result.covered_count + result.uncovered.size == allowed.size
+    }
+  }
+
   current = plan.rules()
   measured = coverage.measure(plan.rows, plan.forbidden)
   uncovered = measured.uncovered(current.values(), plan.forbidden)
@@ -100,6 +127,7 @@ pub fn Report.of(plan: Plan) -> Report {
     own_pairs: measured.only_in[at],
   })
 
+  proof counts_are_exact(plan, measured.covered, uncovered)
   Report {
     rows,
     covered_count: measured.covered.size,
@@ -110,6 +138,23 @@ pub fn Report.of(plan: Plan) -> Report {
 }
 
 pub fn Report.pair_count(self) -> Size { @covered_count + @uncovered.size }
+
+pub fn Report.summary(self) -> Text { "{@covered_count} of {@pair_count()} pairs covered" }
+
+pub proof fn summary_is_exact(plan: Plan, covered: Set<Pair>, allowed: Set<Pair>) {
+  require are_the_covered_pairs(covered, plan) and are_the_allowed_pairs(allowed, plan)
+
+  claim if Report.of(plan) returns report and report.summary() returns summary {
+    summary == "{covered.size} of {allowed.size} pairs covered"
+  }
+}
+
+// The two numbers are never equal while a pair is left to test.
+pub proof fn full_count_leaves_nothing(plan: Plan, pair: Pair) {
+  require is_allowed_pair(pair, plan.rules()) and not is_covered(plan.rows, plan.forbidden, pair)
+
+  claim Report.of(plan).covered_count < Report.of(plan).pair_count()
+}
 
 fn status_of(row: Row, forbidden: Set<Pair>, is_dead_end: Bool, is_redundant: Bool) -> Status {
   if pairs.forbidden_pair_in(row, forbidden) is some(pair) { return :forbidden(pair) }

@@ -39,9 +39,8 @@ fn header(edit app: App) {
     }
 
     report = app.document.report
-    summary = "{report.covered_count} of {report.pair_count()} pairs covered "
     style = Style { bold: true, color: if report.uncovered.is_empty() { :green } else { :yellow } }
-    ui.label(summary, style: style, align: :right, width: :fill)
+    ui.label("{report.summary()} ", style: style, align: :right, width: :fill)
   })
 }
 

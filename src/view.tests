@@ -43,6 +43,16 @@ fn check_report(app: App) {
   }
 }
 
+fn check_total(plan: Plan, screen: Str) {
+  var total = -plan.forbidden.size, earlier_values = 0
+  for setting in plan.settings {
+    total += earlier_values * setting.values.size
+    earlier_values += setting.values.size
+  }
+
+  expect screen.lines()[0].contains(" {covered_by(plan, plan.rows).size} of {total} pairs covered")
+}
+
 fn check_filling(before: Plan, after: Plan) {
   for at, row in after.rows {
     earlier = before.rows.get(at) else pairs.blank_row(row.size)
@@ -59,8 +69,9 @@ test "the rules hold whatever is pressed, on a screen of any size" (seed: u64) {
   for _ in 0..60 {
     before = driver.plan()
     key = keys[rng.below(keys.size)]
-    driver.press(key)
+    screen = driver.press(key)
     check_report(driver.app)
+    if size == (80, 24) { check_total(driver.plan(), screen) }
     if key == "f" { check_filling(before, driver.plan()) }
   }
 }

@@ -1,0 +1,52 @@
+// Why the report's counts are right.
+part of report
+
+proof fn counts_are_exact(plan: Plan, measured: Set<Pair>, uncovered: Set<Pair>) {
+  require are_the_covered_pairs(measured, plan)
+  require every pair: Pair {
+    uncovered.has(pair)
+      == (exists_in(plan.settings, pair.first)
+        and exists_in(plan.settings, pair.second)
+        and not plan.forbidden.has(pair)
+        and not measured.has(pair))
+  }
+
+  claim every covered: Set<Pair> {
+    if are_the_covered_pairs(covered, plan) { measured.size == covered.size }
+  } by {
+    sizes_add_up(measured.keys(), [], covered.keys())
+  }
+
+  claim every allowed: Set<Pair> {
+    if are_the_allowed_pairs(allowed, plan) { measured.size + uncovered.size == allowed.size }
+  } by {
+    set_sizes_add_up(measured, uncovered, allowed)
+  }
+
+  // The plan is well formed, so no row covers a pair that the total leaves out.
+  prove every pair in measured {
+    exists_in(plan.settings, pair.first) and exists_in(plan.settings, pair.second)
+  } by {
+    prove any row in plan.rows { pairs.holds(row, pair) }
+  }
+}
+
+proof fn set_sizes_add_up(a: Set<Pair>, b: Set<Pair>, whole: Set<Pair>) {
+  require every pair in a { not b.has(pair) }
+  require every pair: Pair { whole.has(pair) == (a.has(pair) or b.has(pair)) }
+
+  claim a.size + b.size == whole.size
+
+  sizes_add_up(a.keys(), b.keys(), whole.keys())
+}
+
+proof fn sizes_add_up(a: [Pair], b: [Pair], whole: [Pair]) {
+  require a.all_distinct(pair => pair) and b.all_distinct(pair => pair)
+  require whole.all_distinct(pair => pair) and every pair in a { not b.has(pair) }
+  require every pair: Pair { whole.has(pair) == (a.has(pair) or b.has(pair)) }
+
+  claim a.size + b.size == whole.size
+
+  pigeonhole(a + b, pair => pair, whole)
+  pigeonhole(whole, pair => pair, a + b)
+}
