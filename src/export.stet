@@ -1,43 +1,176 @@
 // Writes the tests, and below them the pairs that are still uncovered, as one sheet of CSV.
 import csv
-import ./pairs { Pair, Row }
-import ./plan { Plan }
-import ./report { Report, Status }
+import ./coverage { is_covered, is_lost_without }
+import ./pairs { Pair, is_allowed }
+import ./plan { Plan, exists_in, name_in }
+import ./report { Report, RowReport, Status }
+import ./rules { can_be_completed, can_be_tested }
 
 // Without this, Excel garbles names that aren't ASCII.
 const byte_order_mark = "\u{feff}"
 
+// Some CSV, and the cells that a reader finds in it.
+pub spec data Table { text: List<u8>, lines: List<List<Text>> }
+
+pub spec fn is_export_of(text: [u8], plan: Plan) -> Bool {
+  any tests: Table {
+    any gaps: Table { is_made_of(text, tests, gaps, plan) }
+  }
+}
+
+spec fn is_made_of(text: [u8], tests: Table, gaps: Table, plan: Plan) -> Bool {
+  text == byte_order_mark.bytes + tests.text + "\r\n" + gaps.text
+    and csv.is_written_table(tests.text, tests.lines, ',', true)
+    and csv.is_written_table(gaps.text, gaps.lines, ',', true)
+    and lists_the_tests(tests.lines, plan)
+    and lists_the_uncovered_pairs(gaps.lines, plan)
+}
+
+// Below the heading is one line for each test, in order, with each value under its setting's name.
+spec fn lists_the_tests(lines: [List<Text>], plan: Plan) -> Bool {
+  lines.size == 1 + plan.rows.size
+    and (every line in lines { line.size == plan.settings.size + 3 })
+    and (every column, setting in plan.settings { lines[0][1 + column] == setting.name })
+    and every at in 0..plan.rows.size { shows_test(lines[1 + at], plan, at) }
+}
+
+spec fn shows_test(line: [Text], plan: Plan, at: Int) -> Bool {
+  0 <= at < plan.rows.size
+    and line.size == plan.settings.size + 3
+    and is_fair_note(line[line.size - 1], plan, at)
+    and every column, cell in plan.rows[at] {
+      line[1 + column] == (name_in(cell, plan.settings[column]) else "")
+    }
+}
+
+// A test that earns nothing says so, and no note tells the client to drop one that's of use.
+spec fn is_fair_note(note: Str, plan: Plan, at: Int) -> Bool {
+  0 <= at < plan.rows.size
+    and note.starts_with("forbidden") == not is_allowed(plan.rows[at], plan.forbidden)
+    and (note != "can't be completed" or not can_be_completed(plan.rows[at], plan.rules()))
+    and if note == "redundant" or note == "partial and redundant" {
+      every pair: Pair { not is_lost_without(plan.rows, at, plan.forbidden, pair) }
+    }
+}
+
+// Below the heading is a line for each uncovered pair and no other line, or else just "none".
+spec fn lists_the_uncovered_pairs(lines: [List<Text>], plan: Plan) -> Bool {
+  if every pair: Pair { not is_uncovered(pair, plan) } {
+    return lines.size == 2 and lines[1].size == 1 and lines[1][0] == "none"
+  }
+
+  (every pair: Pair {
+    if is_uncovered(pair, plan) {
+      any at in 1..lines.size { shows_pair(lines[at], pair, plan) }
+    }
+  })
+    and every at in 1..lines.size {
+      any pair: Pair { shows_pair(lines[at], pair, plan) }
+    }
+}
+
+spec fn is_uncovered(pair: Pair, plan: Plan) -> Bool {
+  exists_in(plan.settings, pair.first)
+    and exists_in(plan.settings, pair.second)
+    and not plan.forbidden.has(pair)
+    and not is_covered(plan.rows, plan.forbidden, pair)
+}
+
+spec fn shows_pair(line: [Text], pair: Pair, plan: Plan) -> Bool {
+  is_uncovered(pair, plan)
+    and line.size == 6
+    and line[1] == plan.settings[pair.first.setting].name
+    and line[2] == plan.settings[pair.first.setting].values[pair.first.index]
+    and line[3] == plan.settings[pair.second.setting].name
+    and line[4] == plan.settings[pair.second.setting].values[pair.second.index]
+    and (line[5] == "" or (line[5] == "impossible" and not can_be_tested(pair, plan.rules())))
+}
+
 pub fn to_csv(plan: Plan) -> Text {
+  claim is_export_of(result, plan)
+
   current = Report.of(plan)
-  byte_order_mark + test_table(plan, current) + "\r\n" + uncovered_table(plan, current)
+  (tests, gaps) = (test_lines(plan, current), uncovered_lines(plan, current))
+  (top, bottom) = (sheet(tests), sheet(gaps))
+  text = byte_order_mark + top + "\r\n" + bottom
+  prove is_made_of(
+    text,
+    Table { text: top.bytes, lines: tests },
+    Table { text: bottom.bytes, lines: gaps },
+    plan,
+  )
+  text
 }
 
 // Every column is text, so that a spreadsheet doesn't turn version 1.10 into 1.1.
 fn sheet(lines: [List<Text>]) -> Text {
+  proved require every line in lines { line.size > 0 }
+
+  claim csv.is_written_table(result, lines, ',', true)
+
   var writer = csv.Writer.for_people(',', lines[0].map(_ => csv.ColumnFormat.words))
-  for line in lines { writer.write_row(line) }
+  for at, line in lines {
+    invariant writer.escapes_formulas() and writer.separator_byte() == ','
+    invariant csv.is_written_table(writer.pending_text(), lines[..at], ',', true)
+
+    spec before = writer.pending_text()
+    writer.write_row(line)
+    proof csv.written_table_grows(writer.pending_text(), before, lines, at, writer)
+  }
+
   writer.take_text()
 }
 
-fn test_table(plan: Plan, current: Report) -> Text {
+fn test_lines(plan: Plan, current: Report) -> List<List<Text>> {
+  proved require current.rows.size == plan.rows.size
+  proved require every at, row in current.rows { is_fair_status(row.status, plan, at) }
+
+  claim lists_the_tests(result, plan)
+
   var heading: List<Text> = ["Test"]
   heading.extend(plan.settings.map(setting => setting.name))
   heading.extend(["Pairs only it covers", "Note"])
 
   var lines: List<List<Text>> = [heading]
-  for at, row in plan.rows {
-    var line: List<Text> = ["{at + 1}"]
-    for setting in 0..row.size { line.push(plan.cell_name(row, setting) else "") }
-    line.push("{current.rows[at].own_pairs.size}")
-    line.push(row_note(plan, row, current.rows[at].status))
-    lines.push(line)
-  }
-
-  sheet(lines)
+  for at, row in current.rows { lines.push(test_line(plan, at, row)) }
+  lines
 }
 
-fn row_note(plan: Plan, row: Row, status: Status) -> Text {
-  is_partial = row.has(:blank)
+fn test_line(plan: Plan, at: Size, reported: RowReport) -> List<Text> {
+  proved require is_fair_status(reported.status, plan, at)
+
+  claim shows_test(result, plan, at)
+
+  row = plan.rows[at]
+  var line: List<Text> = ["{at + 1}"]
+  for setting in 0..row.size {
+    invariant line.size == 1 + setting and every done in 0..setting {
+      line[1 + done] == (name_in(row[done], plan.settings[done]) else "")
+    }
+
+    line.push(plan.cell_name(row, setting) else "")
+  }
+
+  line.push("{reported.own_pairs.size}")
+  line.push(row_note(plan, at, reported.status))
+  line
+}
+
+spec fn is_fair_status(status: Status, plan: Plan, at: Int) -> Bool {
+  0 <= at < plan.rows.size
+    and (status is :forbidden(_)) == not is_allowed(plan.rows[at], plan.forbidden)
+    and (status is not :dead_end or not can_be_completed(plan.rows[at], plan.rules()))
+    and if status is :redundant {
+      every pair: Pair { not is_lost_without(plan.rows, at, plan.forbidden, pair) }
+    }
+}
+
+fn row_note(plan: Plan, at: Size, status: Status) -> Text {
+  proved require is_fair_status(status, plan, at)
+
+  claim is_fair_note(result, plan, at)
+
+  is_partial = plan.rows[at].has(:blank)
   match status {
     :forbidden(pair) => "forbidden: {plan.describe(pair)}"
     :dead_end => "can't be completed"
@@ -46,11 +179,22 @@ fn row_note(plan: Plan, row: Row, status: Status) -> Text {
   }
 }
 
-fn uncovered_table(plan: Plan, current: Report) -> Text {
+fn uncovered_lines(plan: Plan, current: Report) -> List<List<Text>> {
+  proved require every pair: Pair { current.uncovered.has(pair) == is_uncovered(pair, plan) }
+  proved require every pair in current.impossible { not can_be_tested(pair, plan.rules()) }
+
+  claim lists_the_uncovered_pairs(result, plan)
+  claim every line in result { line.size > 0 }
+
   var lines: List<List<Text>> = [
     ["Uncovered pair", "Setting", "Value", "Other setting", "Other value", "Note"],
   ]
   for pair in current.uncovered {
+    invariant lines.size == 1 + current.uncovered.size - _rest.size() and lines[0].size > 0
+    invariant every at in 1..lines.size {
+      shows_pair(lines[at], current.uncovered.key_at(at - 1), plan)
+    }
+
     lines.push([
       "{lines.size}",
       plan.settings[pair.first.setting].name,
@@ -62,5 +206,5 @@ fn uncovered_table(plan: Plan, current: Report) -> Text {
   }
 
   if current.uncovered.is_empty() { lines.push(["none"]) }
-  sheet(lines)
+  lines
 }

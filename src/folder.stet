@@ -24,6 +24,9 @@ pub fn load(folder: Path) -> Plan {
 }
 
 pub fn write_export(folder: Path, plan: Plan) {
+  claim before io.save(_, contents, _) { export.is_export_of(contents, plan) }
+  claim if succeeds { io.save returned _ }
+
   io.save("{folder}/{export_name}", export.to_csv(plan))
 }
 
