@@ -16,6 +16,11 @@ pub fn reserve(folder: Path) -> io.Lock {
 }
 
 pub fn load(folder: Path) -> Plan {
+  // Only a missing file gives a new table, which would be saved over whatever is there.
+  claim if succeeds {
+    plan_file.decode returned _ or any io.read(_, _) failed io.Error(e) { e.reason is :missing }
+  }
+
   bytes = io.read("{folder}/{table_name}") catch io.Error { reason: :missing, .. } {
     return Plan.new()
   }
@@ -43,6 +48,8 @@ pub fn Saver.is_behind(self, document: Document) -> Bool { @saved_revision != do
 pub fn Saver.save_changes(edit self, document: Document) {
   // A change never counts as saved unless it was.
   claim @saved_revision == old @saved_revision or io.save returned _
+  claim if succeeds { @saved_revision == document.revision }
+  claim before io.save(_, contents, _) { contents == plan_file.encode(document.plan.value).bytes }
 
   if not @is_behind(document) { return }
   io.save("{@folder}/{table_name}", plan_file.encode(document.plan.value))

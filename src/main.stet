@@ -19,6 +19,10 @@ data Options { folder: cli.File }
 
 Options is cli.Cli { folder as "FOLDER" }
 
+// A table that can't be read is never saved over, and nothing else writes a file but the export.
+claim before Saver.save_changes(_, _) { folder.load returned _ }
+claim never uses files except [files.read, folder.reserve, folder.write_export, Saver.save_changes]
+
 // How long the program has to finish after a signal such as SIGTERM.
 const time_to_stop = 5s
 const save_interval = 250ms
@@ -67,6 +71,11 @@ fn run_on_screen(path: Path, edit state: State) -> ui.Ending {
 }
 
 fn run(path: Path) -> ui.Ending {
+  // It never ends well without saving once the screen has closed.
+  claim if succeeds {
+    after run_on_screen(_, _) returned _ { Saver.save_changes returned _ }
+  }
+
   _lock = folder.reserve(path) catch e {
     if e.reason is :busy {
       fail Failure { message: "that table is open in another window" }

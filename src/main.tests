@@ -60,6 +60,38 @@ test "a change is saved within a moment, and is there after a kill" with scenari
   })
 }
 
+test "whatever fails during a save, the old table or the new one is there afterward"
+    with scenarios {
+  scenarios.run(main, autostart: false, () => {
+    first = start()
+    first.type_text("sDevice\r\rq")
+    expect first.wait_for_exit(1s) == 0
+
+    var code: Int? = none
+    simulate(() => {
+      app = start_command("acme", has_terminal: true)
+      app.type_text("1sPayment\r\rq")
+      code = app.wait_for_exit(1m)
+    })
+
+    scenarios.power_loss()
+    settings = saved_settings()
+    expect settings == ["Device", "Payment"] or (code != 0 and settings == ["Device"])
+  })
+}
+
+test "an undo is saved like any other change" with scenarios {
+  scenarios.run(main, autostart: false, () => {
+    app = start()
+    app.type_text("sDevice\r\rsPayment\r\r")
+    expect becomes_true(500ms, () => saved_settings() == ["Device", "Payment"])
+    app.type_text("u")
+    expect becomes_true(500ms, () => saved_settings() == ["Device"])
+    app.type_text("U")
+    expect becomes_true(500ms, () => saved_settings() == ["Device", "Payment"])
+  })
+}
+
 test "a second copy can't open the same table" with scenarios {
   scenarios.run(main, autostart: false, () => {
     first = start()

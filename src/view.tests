@@ -71,6 +71,7 @@ test "the rules hold whatever is pressed, on a screen of any size" (seed: u64) {
     key = keys[rng.below(keys.size)]
     screen = driver.press(key)
     check_report(driver.app)
+    expect plan_file.decode(plan_file.encode(driver.plan())) == driver.plan()
     if size == (80, 24) { check_total(driver.plan(), screen) }
     if key == "f" { check_filling(before, driver.plan()) }
   }
