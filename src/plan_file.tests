@@ -37,6 +37,8 @@ test "a file that makes no sense is refused, with the reason" {
     == "row 1 has two values for one setting"
   expect refusal(`"settings":[{"name":"A","values":["x","X"]}]`)
     == `"X": that name is already in use`
+  expect refusal(`"settings":[{"name":"A","values":[]},{"name":"A","values":[]}]`)
+    == `"A": that name is already in use`
 }
 
 test "nothing in a file is dropped unread" {

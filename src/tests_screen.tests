@@ -96,6 +96,28 @@ test "f says why it can't fill a row, and leaves it alone" {
   expect driver.plan() == plan
 }
 
+test "a row is labeled on the screen just when it can't be completed" (seed: u64) {
+  var rng = random.new(seed)
+  plan = helpers.random_plan(edit rng)
+  var driver = Driver.new(plan)
+  screen = driver.press("")
+  for at, cells in plan.rows {
+    line = line_with(screen, "│{at + 1} ")
+    is_forbidden = pairs.forbidden_pair_in(cells, plan.forbidden) is not none
+    is_stuck = helpers.all_completions(cells, plan.rules()).is_empty()
+    expect line.contains("forbidden") == is_forbidden
+    expect line.contains("can't be completed") == (is_stuck and not is_forbidden)
+  }
+}
+
+test "f says that it gave up on a hard search, and not that the row is hopeless" {
+  set_time_limit(120s)
+  plan = helpers.plan_with(helpers.pigeonholes(12))
+  var driver = Driver.new(plan)
+  expect driver.press("f").contains("the search took too long")
+  expect driver.plan() == plan
+}
+
 test "no key is parted from its help at 80 columns" {
   var driver = Driver.new(client(["AAA"]))
   expect line_with(driver.press(""), "f fill").ends_with("d delete")

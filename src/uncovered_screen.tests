@@ -1,5 +1,7 @@
+import random
 import ./driver { Driver, down }
 import ./helpers { client, row }
+import ./pairs
 
 test "the list has what's neither covered nor forbidden" {
   var driver = Driver.new(client(["AAA"]))
@@ -20,6 +22,19 @@ test "an impossible pair is marked, and starts no row" {
   expect driver.press("4").contains("Device=iPhone + Language=Hindi  impossible")
   expect driver.press("{down.repeat(6)}\r").contains("Every whole test with those two values")
   expect driver.plan().rows.is_empty()
+}
+
+test "a pair is marked on the screen just when no whole test can hold it" (seed: u64) {
+  var rng = random.new(seed)
+  plan = helpers.random_plan(edit rng)
+  wholes = helpers.all_completions(pairs.blank_row(plan.settings.size), plan.rules())
+  var driver = Driver.new(plan, size: (80, 64))
+  screen = driver.press("4")
+  for both in driver.app.document.report.uncovered {
+    is_possible = wholes.any(whole => pairs.has_pair(whole, both))
+    expect screen.contains(plan.describe(both))
+    expect screen.contains("{plan.describe(both)}  impossible") == not is_possible
+  }
 }
 
 test "it says so if the search for impossible pairs was cut short" {
