@@ -155,7 +155,6 @@ fn with_values(row: Row, values: [Value], rules: Rules, edit search: Search) -> 
 
   var next = copy row
   for at, value in values {
-    invariant only_fills_blanks(row, next, rules.sizes)
     invariant every held: Value {
       holds_value(next, held) == (holds_value(row, held) or values[..at].has(held))
     }

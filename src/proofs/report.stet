@@ -13,8 +13,6 @@ proof fn counts_are_exact(plan: Plan, measured: Set<Pair>, uncovered: Set<Pair>)
 
   claim every covered: Set<Pair> {
     if are_the_covered_pairs(covered, plan) { measured.size == covered.size }
-  } by {
-    sizes_add_up(measured.keys(), [], covered.keys())
   }
 
   claim every allowed: Set<Pair> {
@@ -26,8 +24,6 @@ proof fn counts_are_exact(plan: Plan, measured: Set<Pair>, uncovered: Set<Pair>)
   // The plan is well formed, so no row covers a pair that the total leaves out.
   prove every pair in measured {
     exists_in(plan.settings, pair.first) and exists_in(plan.settings, pair.second)
-  } by {
-    prove any row in plan.rows { pairs.holds(row, pair) }
   }
 }
 

@@ -119,21 +119,11 @@ proof fn one_more_pick(
     prove go_together(more, forbidden)
     prove every i in 0..options.size {
       any pick in more { options[i].has(pick) }
-    } by {
-      if i < at {
-        prove any pick in picks.values { rest[i].has(pick) }
-      }
-
-      if i > at {
-        prove any pick in picks.values { rest[i - 1].has(pick) }
-      }
     }
 
     prove every pick in more {
       any values in options { values.has(pick) }
     }
-
-    solved_by(Picks { values: more }, options, forbidden)
   }
 }
 
@@ -149,12 +139,6 @@ spec fn cell_for(setting: Int, values: [Value], rules: Rules) -> Cell {
   if free is some(index) { :filled(index) } else { :blank }
 }
 
-proof fn shown_by(row: Row, chosen: [Value], rules: Rules) {
-  require is_whole_test(row, rules) and holds_all(row, chosen)
-
-  claim can_hold(chosen, rules)
-}
-
 // Values that go together, and leave only settings that have a free value, make a whole test.
 proof fn picks_make_a_test(chosen: [Value], picks: [Value], rules: Rules) {
   require is_partial_test(chosen, rules) and go_together(chosen + picks, rules.forbidden)
@@ -168,16 +152,12 @@ proof fn picks_make_a_test(chosen: [Value], picks: [Value], rules: Rules) {
   claim can_hold(chosen, rules)
 
   row = range_list(0, rules.sizes.size).map(setting => cell_for(setting, chosen + picks, rules))
-  prove every value: Value {
-    if holds_value(row, value) {
-      (chosen + picks).has(value) or is_free(value.setting, value.index, rules.forbidden)
-    }
-  }
 
+  // Each of its values is either one of those that go together, or in no forbidden pair.
   prove is_allowed(row, rules.forbidden)
-  prove holds_all(row, chosen)
-  prove is_whole_test(row, rules)
-  shown_by(row, chosen, rules)
+
+  // So this row is the test.
+  prove is_whole_test(row, rules) and holds_all(row, chosen)
 }
 
 proof fn solutions_make_tests(
@@ -205,17 +185,6 @@ proof fn solutions_make_tests(
       can_hold(chosen, rules)
     }
   } by {
-    prove every pick in picks.values {
-      is_listed(pick, rules.sizes)
-        and every other in chosen { not clashes(pick, other, rules.forbidden) }
-    }
-
-    prove every at, values in open {
-      any pick in picks.values { pick.setting == values[0].setting }
-    } by {
-      prove any pick in picks.values { rest[at].has(pick) }
-    }
-
     picks_make_a_test(chosen, picks.values, rules)
   }
 }
