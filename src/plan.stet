@@ -285,12 +285,18 @@ pub fn Plan.allow(edit self, pair: Pair) {
   @forbidden.retain(other => other != pair)
 }
 
-pub fn Plan.add_row(edit self) { @rows.push(pairs.blank_row(@settings.size)) }
+pub fn Plan.add_row(edit self) {
+  claim identical(self, Plan { ..old self, rows: @rows }) and @rows.size == old @rows.size + 1
+  claim (old @rows).is_prefix_of(@rows) and @rows[@rows.size - 1].all(cell => cell is :blank)
+
+  @rows.push(pairs.blank_row(@settings.size))
+}
 
 pub fn Plan.remove_row(edit self, at: Size) {
   require at < @rows.size
 
   claim @rows == coverage.without(old @rows, at) and identical(@forbidden, old @forbidden)
+  claim @settings == old @settings
 
   @rows.remove(at)
 }
