@@ -12,6 +12,11 @@
 5. The pairs shown for a row are the ones that I'd lose by deleting it.
 6. The export has all my tests, and leaves out no pair that's still uncovered.
 7. My table is never lost: a change is saved or I'm told that it wasn't, and a file that can't be read is left alone.
+8. Every row has one cell for each setting, and every cell and forbidden pair names a value that exists. Deleting a setting or a value never changes what another one means.
+9. If a pair is called impossible, or a row can't be completed, no test that I could run has those values.
+10. In "N of M pairs covered", N is how many pairs are covered, and M is how many aren't forbidden.
+11. `c` keeps every cell that I typed.
+12. Undo and redo bring back the very table that was there.
 
 ## Other rules
 - Names are trimmed, can't be blank or have control characters, and can't differ only in case from another setting, or from another value of the same setting.
