@@ -23,6 +23,9 @@ typed_row = {"S0": "v0"}
 class Program:
     """A run on a table so large that each change to it is slow."""
 
+    def __init__(self, shell=()):
+        self.shell = shell
+
     def __enter__(self):
         self.folder = tempfile.mkdtemp(dir=".")
         settings = [{"name": f"S{n}", "values": [f"v{i}" for i in range(10)]} for n in range(100)]
@@ -32,9 +35,10 @@ class Program:
         self.keyboard, self.terminal = pty.openpty()
         fcntl.ioctl(self.terminal, termios.TIOCSWINSZ, struct.pack("4H", 24, 80, 0, 0))
         self.process = subprocess.Popen(
-            [os.environ["PROGRAM"], self.folder],
+            [*self.shell, os.environ["PROGRAM"], self.folder],
             stdin=self.terminal,
             stdout=self.terminal,
+            stderr=self.terminal,
             start_new_session=True,
             preexec_fn=lambda: fcntl.ioctl(0, termios.TIOCSCTTY, 0),
         )
@@ -60,9 +64,49 @@ class Program:
         return bool(rows) and rows[0]["typed"] == typed_row
 
 
-with Program() as program:
-    program.press(type_a_cell + b"f" * 2000)
-    time.sleep(1)
-    os.close(program.keyboard)
-    assert program.process.wait(20) == -signal.SIGHUP
-    assert program.has_saved_the_cell(), "closing the terminal lost the cell"
+def becomes_true(condition):
+    """The slow keys take far longer than this waits."""
+    deadline = time.monotonic() + 10
+    while not condition() and time.monotonic() < deadline:
+        time.sleep(0.05)
+    return condition()
+
+
+def is_saved_while_busy(slow_key):
+    with Program() as program:
+        program.press(type_a_cell + slow_key * 2000)
+        assert becomes_true(program.has_saved_the_cell), "it waited for the other keys"
+
+
+def is_saved_while_suspended():
+    # Ctrl-Z stops only a program that a shell with job control started.
+    with Program(["sh", "-mc", '"$0" "$1"; read line']) as program:
+        program.press(type_a_cell + b"\x1a")
+        assert becomes_true(program.has_saved_the_cell), "it waited to be resumed"
+
+
+def is_saved_when_closed():
+    with Program() as program:
+        program.press(type_a_cell + b"f" * 2000)
+        time.sleep(1)
+        os.close(program.keyboard)
+        assert program.process.wait(20) == -signal.SIGHUP
+        assert program.has_saved_the_cell(), "closing the terminal lost the cell"
+
+
+def is_saved_when_stopped(stop):
+    with Program() as program:
+        program.press(type_a_cell + b"f" * 2000)
+        time.sleep(1)
+        program.process.send_signal(stop)
+        program.wait_for(b"\x1b[?1049l")  # It ends by itself, and so puts the screen back.
+        assert program.process.wait(20) == -stop
+        assert program.has_saved_the_cell(), "the signal lost the cell"
+
+
+is_saved_while_busy(b"f")
+is_saved_while_busy(b" ")
+is_saved_while_suspended()
+is_saved_when_closed()
+for stop in (signal.SIGTERM, signal.SIGINT, signal.SIGHUP):
+    is_saved_when_stopped(stop)
