@@ -5,6 +5,7 @@ import cli
 import io
 import screen_io { ScreenIo }
 import system
+import tasks
 import terminal
 import extra/term_ui as ui
 import ./app { App }
@@ -29,13 +30,32 @@ const save_interval = 250ms
 
 type Failure { message: LogLine }
 
-type State { app: App, saver: Saver, save_problem: Text? = none }
+type State { app: App, saver: Saver, last_save: MonotonicTime, save_problem: Text? = none }
 
 // After a failure the tester can go on working, and the save is tried again.
+fn save(edit state: State) {
+  state.save_problem = none
+  state.saver.save_changes(state.app.document) catch e { state.save_problem = "Not saved: {e}" }
+  state.last_save = Clock.monotonic()
+}
+
 fn autosave(edit state: State) {
+  // Neither the timer nor a signal is heard while keys are waiting, and on a large table a held key
+  // can pile up minutes of them. So both are looked at before each key.
+  ui.intercept_keys(event => {
+    is_stopping = not tasks.yield_now()
+    if is_stopping {
+      ui.quit()
+    } else if event is :key(:char('z'), :ctrl)
+        or Clock.monotonic() - state.last_save >= save_interval {
+      save(edit state)
+    }
+
+    is_stopping
+  })
+
   if state.saver.is_behind(state.app.document) and ui.every("save", save_interval) {
-    state.save_problem = none
-    state.saver.save_changes(state.app.document) catch e { state.save_problem = "Not saved: {e}" }
+    save(edit state)
   }
 
   if state.save_problem is some(problem) { ui.text(problem, style: problem_style) }
@@ -94,7 +114,7 @@ fn run(path: Path) -> ui.Ending {
   }
 
   app = App.new(plan)
-  var state = State { saver: Saver.new(path, app.document), app }
+  var state = State { saver: Saver.new(path, app.document), app, last_save: Clock.monotonic() }
   ending = run_on_screen(path, edit state)
   state.saver.save_changes(state.app.document) catch e {
     Console.print(plan_file.encode(state.app.document.plan.value))

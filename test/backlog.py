@@ -99,8 +99,10 @@ def is_saved_when_stopped(stop):
         program.press(type_a_cell + b"f" * 2000)
         time.sleep(1)
         program.process.send_signal(stop)
-        program.wait_for(b"\x1b[?1049l")  # It ends by itself, and so puts the screen back.
+        sent = time.monotonic()
+        program.wait_for(b"\x1b[?1049l")
         assert program.process.wait(20) == -stop
+        assert time.monotonic() - sent < 5, "it went on until its time to stop ran out"
         assert program.has_saved_the_cell(), "the signal lost the cell"
 
 
