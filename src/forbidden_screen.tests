@@ -32,3 +32,11 @@ test "a pair needs two settings" {
   var driver = Driver.new(Plan.new())
   expect driver.press("sDevice\rPixel\r\r2a").contains("needs two settings")
 }
+
+test "typing a value's whole name chooses that value, and not a longer one" {
+  var plan = client(forbidden: [])
+  plan.rename_value(Value { setting: 0, index: 0 }, "iPhone 15")
+  plan.rename_setting(1, "Card language")
+  var driver = Driver.new(plan)
+  expect driver.press("2aiphone\rcard\r").contains("Device=iPhone + Payment=Card is forbidden.")
+}
