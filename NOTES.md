@@ -20,6 +20,7 @@
 
 ## Other rules
 - Names are trimmed, can't be blank or have control characters, and can't differ only in case from another setting, or from another value of the same setting.
+- When a value is being chosen, typing its whole name puts it first, even if that's part of another name. If two settings have a value of that name, the earlier setting's is first, and typing `Setting=Value` finds the other.
 - A tester may type a forbidden pair, and is warned. Filling refuses that row until it's mended.
 - Filling changes only blanks. It keeps cells that it filled earlier, and choosing a value in one makes it typed.
 - Filling completes the row or changes nothing. A setting that has no values stays blank.

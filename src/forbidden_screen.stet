@@ -47,7 +47,12 @@ fn show_draft(edit state: State, edit document: Document, edit notice: Notice) {
     "Forbid"
   }
 
-  match draft.picker.show(title, values.map(value => Choice { name: document.plan.label(value) })) {
+  choices = values.map(value => Choice {
+    prefix: "{document.plan.settings[value.setting].name}=",
+    name: document.plan.name_of(value),
+  })
+
+  match draft.picker.show(title, choices) {
     :open => state.draft = draft
     :canceled => state.draft = none
     :chosen(at) => if draft.first is some(first) {

@@ -3,7 +3,10 @@ import unicode
 import extra/term_ui as ui
 import ./notice { problem_style }
 
-pub data Choice { name: Text, warning: Text = "" }
+// The prefix is shown in front of the name, and may be typed or left out.
+pub data Choice { prefix: Text = "", name: Text, warning: Text = "" }
+
+fn Choice.label(self) -> Text { @prefix + @name }
 
 // `selected` is a position among the choices that match.
 pub data Picker { typed: Text = "", selected: Size = 0 }
@@ -14,13 +17,21 @@ pub type Outcome = open | canceled | chosen(Size)
 // typing a whole name always chooses it, even if it's part of another.
 fn matching(choices: [Choice], typed: Str) -> List<Size> {
   wanted = unicode.name_key(typed)
-  keys = choices.map(choice => unicode.name_key(choice.name))
+  labels = choices.map(choice => unicode.name_key(choice.label()))
+  names = choices.map(choice => unicode.name_key(choice.name))
   var found = List<Size>()
-  for at, key in keys {
-    if key.contains(wanted) { found.push(at) }
+  for at, label in labels {
+    if label.contains(wanted) { found.push(at) }
   }
 
-  found.sort_by(at => (keys[at] != wanted, not keys[at].starts_with(wanted)))
+  found.sort_by(
+    at => (
+      labels[at] != wanted,
+      names[at] != wanted,
+      not names[at].starts_with(wanted),
+      not labels[at].starts_with(wanted),
+    )
+  )
   found
 }
 
@@ -42,7 +53,7 @@ pub fn Picker.show(edit self, title: Str, choices: [Choice]) -> Outcome {
       at => {
         choice = choices[found[at]]
         ui.row(gap: 2, () => {
-          ui.label(choice.name)
+          ui.label(choice.label())
           ui.label(choice.warning, style: problem_style, width: :fill)
         })
       },
