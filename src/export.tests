@@ -61,3 +61,10 @@ test "each allowed pair is in a test that can count, or is listed, and not both"
     expect [is_tested, is_listed, rules.forbidden.has(both)].count(is_so => is_so) == 1
   }
 }
+
+test "a test isn't called partial for a setting that has no values" {
+  var plan = client(["AAA", "AAA", "BBB", "AC_"])
+  plan.add_setting("Network")
+  expect csv.rows(to_csv(plan), ',')[1..5].map(line => line[6])
+    == ["redundant", "redundant", "", "partial"]
+}
