@@ -4,7 +4,7 @@ import ./coverage { is_covered, is_lost_without }
 import ./pairs { Pair, is_allowed }
 import ./plan { Plan, exists_in, name_in }
 import ./report { Report, RowReport, Status }
-import ./rules { can_be_completed, can_be_tested }
+import ./rules { can_be_completed, can_be_tested, is_whole_test }
 
 // Without this, Excel garbles names that aren't ASCII.
 const byte_order_mark = "\u{feff}"
@@ -43,10 +43,12 @@ spec fn shows_test(line: [Text], plan: Plan, at: Int) -> Bool {
     }
 }
 
-// A test that earns nothing says so, and no note tells the client to drop one that's of use.
+// A test that earns nothing says so, and no note tells the client to drop one that's of use. Just
+// the whole tests go without a note, or are called only redundant.
 spec fn is_fair_note(note: Str, plan: Plan, at: Int) -> Bool {
   0 <= at < plan.rows.size
     and note.starts_with("forbidden") == not is_allowed(plan.rows[at], plan.forbidden)
+    and (note == "" or note == "redundant") == is_whole_test(plan.rows[at], plan.rules())
     and (note != "can't be completed" or not can_be_completed(plan.rows[at], plan.rules()))
     and if note == "redundant" or note == "partial and redundant" {
       every pair: Pair { not is_lost_without(plan.rows, at, plan.forbidden, pair) }
