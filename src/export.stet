@@ -1,6 +1,7 @@
 // Writes the tests, and below them the pairs that are still uncovered, as one sheet of CSV.
 import csv
 import ./coverage { is_covered, is_lost_without }
+import ./fill
 import ./pairs { Pair, is_allowed }
 import ./plan { Plan, exists_in, name_in }
 import ./report { Report, RowReport, Status }
@@ -162,7 +163,7 @@ fn row_note(plan: Plan, at: Size, status: Status) -> Text {
 
   claim is_fair_note(result, plan, at)
 
-  is_partial = plan.rows[at].has(:blank)
+  is_partial = fill.has_fillable_blank(plan.rows[at], plan.rules().sizes)
   match status {
     :forbidden(pair) => "forbidden: {plan.describe(pair)}"
     :dead_end => "can't be completed"

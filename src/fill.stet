@@ -98,7 +98,7 @@ fn fill_greedily(row: Row, rules: Rules, wanted: Set<Pair>, edit search: Search)
   filled
 }
 
-fn has_fillable_blank(row: Row, sizes: [Size]) -> Bool {
+pub fn has_fillable_blank(row: Row, sizes: [Size]) -> Bool {
   proved require row.size == sizes.size
 
   claim result == not is_complete(row, sizes)
