@@ -68,3 +68,14 @@ test "a test isn't called partial for a setting that has no values" {
   expect csv.rows(to_csv(plan), ',')[1..5].map(line => line[6])
     == ["redundant", "redundant", "", "partial"]
 }
+
+// No whole test exists, but the search can't find that out in time.
+test "both tables say so if the search was cut short" {
+  plan = helpers.with_rows(helpers.plan_with(helpers.pigeonholes(12)), [helpers.row("AB")])
+  lines = lines_of(plan)
+  expect lines[0].ends_with(
+    ",Note (the search stopped early: more rows may be impossible to complete)"
+  )
+  expect lines[1].ends_with(",1,partial")
+  expect lines[3].ends_with(",Note (the search stopped early: more pairs may be impossible)")
+}
