@@ -10,6 +10,10 @@ import ./rules { can_be_completed, can_be_tested, is_whole_test }
 // Without this, Excel garbles names that aren't ASCII.
 const byte_order_mark = "\u{feff}"
 
+// These take the place of the heading "Note" when some notes may be missing.
+const rows_warning = "Note (the search stopped early: more rows may be impossible to complete)"
+const pairs_warning = "Note (the search stopped early: more pairs may be impossible)"
+
 // Some CSV, and the cells that a reader finds in it.
 pub spec data Table { text: List<u8>, lines: List<List<Text>> }
 
@@ -25,6 +29,8 @@ spec fn is_made_of(text: [u8], tests: Table, gaps: Table, plan: Plan) -> Bool {
     and csv.is_written_table(gaps.text, gaps.lines, ',', true)
     and lists_the_tests(tests.lines, plan)
     and lists_the_uncovered_pairs(gaps.lines, plan)
+    and marks_every_dead_end(tests.lines, plan)
+    and marks_every_impossible_pair(gaps.lines, plan)
 }
 
 // Below the heading is one line for each test, in order, with each value under its setting's name.
@@ -87,6 +93,30 @@ spec fn shows_pair(line: [Text], pair: Pair, plan: Plan) -> Bool {
     and line[3] == plan.settings[pair.second.setting].name
     and line[4] == plan.settings[pair.second.setting].values[pair.second.index]
     and (line[5] == "" or (line[5] == "impossible" and not can_be_tested(pair, plan.rules())))
+}
+
+spec fn ends_in(line: [Text], cell: Str) -> Bool { line.size > 0 and line[line.size - 1] == cell }
+
+// Unless the heading warns of it, no row that can't be run goes unmarked.
+spec fn marks_every_dead_end(lines: [List<Text>], plan: Plan) -> Bool {
+  lines.size == 1 + plan.rows.size
+    and (ends_in(lines[0], rows_warning) or every at, row in plan.rows {
+      ends_in(lines[1 + at], "can't be completed")
+        or not is_allowed(row, plan.forbidden)
+        or can_be_completed(row, plan.rules())
+    })
+}
+
+// Unless the heading warns of it, each uncovered pair is marked, or some whole test can hold it.
+spec fn marks_every_impossible_pair(lines: [List<Text>], plan: Plan) -> Bool {
+  lines.size > 0
+    and (ends_in(lines[0], pairs_warning) or every pair: Pair {
+      if is_uncovered(pair, plan) and not can_be_tested(pair, plan.rules()) {
+        any at in 1..lines.size {
+          shows_pair(lines[at], pair, plan) and lines[at][5] == "impossible"
+        }
+      }
+    })
 }
 
 pub fn to_csv(plan: Plan) -> Text {
