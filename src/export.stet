@@ -147,12 +147,18 @@ fn sheet(lines: [List<Text>]) -> Text {
 fn test_lines(plan: Plan, current: Report) -> List<List<Text>> {
   proved require current.rows.size == plan.rows.size
   proved require every at, row in current.rows { is_fair_status(row.status, plan, at) }
+  proved require if current.is_fully_searched {
+    every at, row in current.rows {
+      row.status is :forbidden(_) | :dead_end or can_be_completed(plan.rows[at], plan.rules())
+    }
+  }
 
-  claim lists_the_tests(result, plan)
+  claim lists_the_tests(result, plan) and marks_every_dead_end(result, plan)
 
   var heading: List<Text> = ["Test"]
   heading.extend(plan.settings.map(setting => setting.name))
-  heading.extend(["Pairs only it covers", "Note"])
+  heading.push("Pairs only it covers")
+  heading.push(if current.is_fully_searched { "Note" } else { rows_warning })
 
   var lines: List<List<Text>> = [heading]
   for at, row in current.rows { lines.push(test_line(plan, at, row)) }
@@ -163,6 +169,7 @@ fn test_line(plan: Plan, at: Size, reported: RowReport) -> List<Text> {
   proved require is_fair_status(reported.status, plan, at)
 
   claim shows_test(result, plan, at)
+  claim if reported.status is :dead_end { ends_in(result, "can't be completed") }
 
   row = plan.rows[at]
   var line: List<Text> = ["{at + 1}"]
@@ -192,6 +199,7 @@ fn row_note(plan: Plan, at: Size, status: Status) -> Text {
   proved require is_fair_status(status, plan, at)
 
   claim is_fair_note(result, plan, at)
+  claim if status is :dead_end { result == "can't be completed" }
 
   is_partial = fill.has_fillable_blank(plan.rows[at], plan.rules().sizes)
   match status {
@@ -205,16 +213,24 @@ fn row_note(plan: Plan, at: Size, status: Status) -> Text {
 fn uncovered_lines(plan: Plan, current: Report) -> List<List<Text>> {
   proved require every pair: Pair { current.uncovered.has(pair) == is_uncovered(pair, plan) }
   proved require every pair in current.impossible { not can_be_tested(pair, plan.rules()) }
+  proved require if current.is_fully_searched {
+    every pair in current.uncovered {
+      current.impossible.has(pair) or can_be_tested(pair, plan.rules())
+    }
+  }
 
-  claim lists_the_uncovered_pairs(result, plan)
+  claim lists_the_uncovered_pairs(result, plan) and marks_every_impossible_pair(result, plan)
   claim every line in result { line.size > 0 }
 
+  note_heading = if current.is_fully_searched { "Note" } else { pairs_warning }
   var lines: List<List<Text>> = [
-    ["Uncovered pair", "Setting", "Value", "Other setting", "Other value", "Note"],
+    ["Uncovered pair", "Setting", "Value", "Other setting", "Other value", note_heading],
   ]
   for pair in current.uncovered {
     invariant every at in 1..lines.size {
-      shows_pair(lines[at], current.uncovered.key_at(at - 1), plan)
+      listed = current.uncovered.key_at(at - 1)
+      shows_pair(lines[at], listed, plan)
+        and (lines[at][5] == "impossible") == current.impossible.has(listed)
     }
 
     lines.push([
