@@ -1,5 +1,6 @@
 import ./driver { Driver, down, escape }
 import ./helpers { client }
+import ./pairs { Value }
 
 test "the panel names the pairs that only the selected row covers" {
   var driver = Driver.new(client(["AAA", "AAB"]))
@@ -25,4 +26,12 @@ test "p lists those that don't fit" {
   expect driver.press("f").contains("and 4 more")
   expect driver.press("p").contains("Payment=UPI + Network=5G")
   expect not driver.press(escape).contains("Payment=UPI + Network=5G")
+}
+
+test "p shows the whole of a pair whose names are long" {
+  var plan = client(["A_A"])
+  plan.rename_value(Value { setting: 0, index: 0 }, "Samsung Galaxy S24 Ultra with 256 GB")
+  plan.rename_value(Value { setting: 2, index: 0 }, "Net banking with a one-time password")
+  var driver = Driver.new(plan)
+  expect driver.press("p").contains("password")
 }
