@@ -124,3 +124,22 @@ test "u and U go back and forth through the very tables that were there" (seed: 
     expect plan_file.encode(driver.plan()) == history[at]
   }
 }
+
+test "each list of pairs shows them to the end, however long the names are" (seed: u64) {
+  var rng = random.new(seed)
+  var plan = client(["AA_"], forbidden: ["B_A", "_BB"])
+  for value in plan.rules().values() {
+    plan.rename_value(value, "long ".repeat(rng.below(16)) + plan.name_of(value))
+  }
+
+  var driver = Driver.new(plan, size: (40 + rng.below(41), 100))
+  forbidden = driver.press("2")
+  expect ["iPhone", "UPI", "Hindi", "Card"].all(name => forbidden.contains(name))
+
+  // The title counts the impossible pairs, and iPhone with Hindi is marked as one.
+  uncovered = driver.press("4")
+  expect uncovered.count("impossible") == 2
+  expect uncovered.count("UPI") == 4 and uncovered.count("Card") == 4
+
+  expect driver.press("3p").contains("Telugu")
+}
