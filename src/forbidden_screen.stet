@@ -17,7 +17,7 @@ pub fn show(edit state: State, edit document: Document, edit notice: Notice) {
   ui.panel("Values that can't go together", height: :fill, () => {
     if count == 0 { ui.text("No pair is forbidden. Press a to add one.") }
     state.selected = ui.list("forbidden", count, state.selected, at => {
-      ui.label(document.plan.describe(document.plan.forbidden.key_at(at)))
+      ui.text(document.plan.describe(document.plan.forbidden.key_at(at)))
     })
   })
 

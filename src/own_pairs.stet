@@ -10,8 +10,8 @@ fn title(document: Document, at: Size) -> Text {
   "Only row {at + 1} covers {count.with_noun("pair", "pairs")}"
 }
 
-fn show_pair(document: Document, at: Size, position: Size) {
-  ui.label(document.plan.describe(document.report.rows[at].own_pairs.key_at(position)))
+fn describe(document: Document, at: Size, position: Size) -> Text {
+  document.plan.describe(document.report.rows[at].own_pairs.key_at(position))
 }
 
 // `at` may be the line for a new row.
@@ -35,7 +35,7 @@ pub fn show_panel(document: Document, at: Size) {
   count = row.own_pairs.size
   shown = if count > panel_lines { panel_lines - 1 } else { count }
   ui.panel(title(document, at), height: height, () => {
-    for position in 0..shown { show_pair(document, at, position) }
+    for position in 0..shown { ui.label(describe(document, at, position)) }
     if shown < count {
       ui.label("and {count - shown} more, which p lists", style: ui.theme().muted)
     }
@@ -47,7 +47,7 @@ pub fn show_dialog(document: Document, at: Size) -> Bool {
   var is_open = true
   ui.dialog("own pairs", title(document, at), width: :percent(90), height: :percent(80), () => {
     count = document.report.rows[at].own_pairs.size
-    ui.scroll_list("pairs", count, position => show_pair(document, at, position))
+    ui.scroll_list("pairs", count, position => ui.text(describe(document, at, position)))
     if ui.is_pressed(:escape, help: "close") or ui.is_pressed(:char('p')) { is_open = false }
     ui.key_help()
   })

@@ -1,5 +1,6 @@
 // The screen that lists the pairs that no test covers yet.
 import extra/term_ui as ui
+import extra/tui { Run }
 import ./document { Document }
 import ./notice { Notice, problem_style }
 
@@ -16,11 +17,14 @@ pub fn show(edit state: State, edit document: Document, edit notice: Notice) -> 
 
   ui.panel(title, height: :fill, () => {
     if count == 0 { ui.text("No pair is left to cover.") }
-    state.selected = ui.list("uncovered", count, state.selected, at => ui.row(gap: 2, () => {
+    state.selected = ui.list("uncovered", count, state.selected, at => {
       pair = report.uncovered.key_at(at)
-      ui.label(document.plan.describe(pair))
-      if report.impossible.has(pair) { ui.label("impossible", style: problem_style) }
-    }))
+      mark = if report.impossible.has(pair) { "  impossible" } else { "" }
+      ui.styled_text([
+        Run { text: document.plan.describe(pair) },
+        Run { text: mark, style: problem_style },
+      ])
+    })
 
     if not report.is_fully_searched {
       ui.text(
