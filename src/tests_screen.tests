@@ -122,3 +122,15 @@ test "no key is parted from its help at 80 columns" {
   var driver = Driver.new(client(["AAA"]))
   expect line_with(driver.press(""), "f fill").ends_with("d delete")
 }
+
+// This is the example in the first open question of NOTES.md, and changes with its answer.
+test "a row that can't be completed still covers its pairs, so f leaves them to it" {
+  var plan = client(["BB_"], forbidden: ["B_A", "_BB"])
+  plan.add_setting("Network")
+  for name in ["5G", "WiFi", "3G", "4G"] { plan.add_value(3, name) }
+  plan.set_cell(0, 3, :typed(3))
+  var driver = Driver.new(plan)
+  screen = driver.press(down + "f".repeat(20))
+  expect screen.contains("Every pair is covered.") and screen.contains("but can't be completed")
+  expect not driver.plan().rows[1..].any(cells => pairs.has_pair(cells, helpers.pair("_B_D")))
+}
