@@ -115,7 +115,6 @@ proof fn one_more_pick(
     if solves(picks.values, rest, forbidden) { is_solvable(options, forbidden) }
   } by {
     more = picks.values + [value]
-    prove every pick in picks.values { not clashes(pick, value, forbidden) }
     prove go_together(more, forbidden)
     prove every i in 0..options.size {
       any pick in more { options[i].has(pick) }
