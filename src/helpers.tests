@@ -70,8 +70,21 @@ pub fn all_completions(partial: Row, rules: Rules) -> List<Row> {
 
 // A client with three settings, where an iPhone can't pay by UPI.
 pub fn client(rows: [Str] = [], forbidden: [Str] = ["B_A"]) -> Plan {
+  settings = ["Device Pixel iPhone", "Language Telugu Hindi Urdu", "Payment UPI Card"]
+  written_plan(settings, forbidden, rows)
+}
+
+// A client with four settings, where no payment goes with both iPhone and Hindi. Unless other rows
+// are given, it has just one, with iPhone, Hindi and 4G.
+pub fn stuck_client(rows: [Str] = ["BBA_"]) -> Plan {
+  settings = ["Device Pixel iPhone", "Language Telugu Hindi", "Network 4G WiFi", "Payment UPI Card"]
+  written_plan(settings, ["B__A", "_B_B"], rows)
+}
+
+// Each setting is written as its name and then its values.
+fn written_plan(settings: [Str], forbidden: [Str], rows: [Str]) -> Plan {
   var made = Plan.new()
-  for setting, line in ["Device Pixel iPhone", "Language Telugu Hindi Urdu", "Payment UPI Card"] {
+  for setting, line in settings {
     names = line.words().list()
     made.add_setting(names[0])
     for name in names[1..] { made.add_value(setting, name) }

@@ -1,6 +1,6 @@
 import random
 import ./driver { Driver, down, escape, left, right }
-import ./helpers { client, row }
+import ./helpers { client, pair, row, stuck_client }
 
 fn line_with(screen: Str, text: Str) -> Text {
   line = screen.lines().first_where(each => each.contains(text)) else panic("no {text} in {screen}")
@@ -133,4 +133,15 @@ test "a row that can't be completed still covers its pairs, so f leaves them to 
   screen = driver.press(down + "f".repeat(20))
   expect screen.contains("Every pair is covered.") and screen.contains("but can't be completed")
   expect not driver.plan().rows[1..].any(cells => pairs.has_pair(cells, helpers.pair("_B_D")))
+}
+
+test "f gives a real test to the pairs of a row that can't be completed" {
+  var driver = Driver.new(stuck_client())
+  screen = driver.press(down + "f".repeat(20))
+  wholes = driver.plan().rows.filter(cells => not cells.has(:blank))
+  wanted = pair(each("B_A", "_BA"))
+  expect wholes.any(cells => pairs.has_pair(cells, wanted))
+  expect screen.contains("21 of 22 pairs covered")
+  expect screen.contains("No test can cover any of the pairs that are left.")
+  expect driver.app.document.report.uncovered == Set.of([pair("BB")])
 }
