@@ -1,6 +1,6 @@
 // What the screen and the export say about a plan.
 import ./coverage { is_covered, is_lost_without, without }
-import ./pairs { Pair, Row, is_allowed }
+import ./pairs { Pair, Row, holds, is_allowed }
 import ./plan { Plan, exists_in }
 import ./rules {
   OutOfSteps, Rules, Search, can_be_completed, can_be_tested, is_allowed_pair, is_partial_row,
@@ -46,6 +46,13 @@ pub spec fn are_the_allowed_pairs(all: Set<Pair>, plan: Plan) -> Bool {
 
 pub fn Report.of(plan: Plan) -> Report {
   claim result.rows.size == plan.rows.size
+
+  // A pair that counts as covered is in a row that can be run, or completed to a test that can.
+  claim every pair: Pair {
+    if is_allowed_pair(pair, plan.rules()) and not result.uncovered.has(pair) {
+      any row in plan.rows { holds(row, pair) and can_be_completed(row, plan.rules()) }
+    }
+  }
 
   // Deleting a row that's called redundant leaves the same pairs covered.
   claim every at, row in result.rows {

@@ -39,3 +39,13 @@ test "the labels agree with a list of every whole test" (seed: u64) {
     expect (row.status is :dead_end | :forbidden(_)) == is_stuck
   }
 }
+
+test "a pair is covered just when a row that could be run holds it" (seed: u64) {
+  var rng = random.new(seed)
+  plan = helpers.random_plan(edit rng)
+  report = Report.of(plan)
+  runnable = plan.rows.filter(row => not helpers.all_completions(row, plan.rules()).is_empty())
+  for both in pairs.pairs_among(plan.rules().values()).difference(plan.forbidden) {
+    expect report.uncovered.has(both) == not runnable.any(row => pairs.has_pair(row, both))
+  }
+}
