@@ -10,8 +10,7 @@ import ./rules { can_be_completed, can_be_tested, is_whole_test }
 // Without this, Excel garbles names that aren't ASCII.
 const byte_order_mark = "\u{feff}"
 
-// These take the place of the heading "Note" when some notes may be missing.
-const rows_warning = "Note (the search stopped early: more rows may be impossible to complete)"
+// This takes the place of the heading "Note" when some pairs' notes may be missing.
 const pairs_warning = "Note (the search stopped early: more pairs may be impossible)"
 
 // Some CSV, and the cells that a reader finds in it.
@@ -58,7 +57,7 @@ spec fn is_fair_note(note: Str, plan: Plan, at: Int) -> Bool {
     and (note == "" or note == "redundant") == is_whole_test(plan.rows[at], plan.rules())
     and (note != "can't be completed" or not can_be_completed(plan.rows[at], plan.rules()))
     and if note == "redundant" or note == "partial and redundant" {
-      every pair: Pair { not is_lost_without(plan.rows, at, plan.forbidden, pair) }
+      every pair: Pair { not is_lost_without(plan.rows, at, plan.rules(), pair) }
     }
 }
 
@@ -82,7 +81,7 @@ spec fn is_uncovered(pair: Pair, plan: Plan) -> Bool {
   exists_in(plan.settings, pair.first)
     and exists_in(plan.settings, pair.second)
     and not plan.forbidden.has(pair)
-    and not is_covered(plan.rows, plan.forbidden, pair)
+    and not is_covered(plan.rows, plan.rules(), pair)
 }
 
 spec fn shows_pair(line: [Text], pair: Pair, plan: Plan) -> Bool {
@@ -97,14 +96,14 @@ spec fn shows_pair(line: [Text], pair: Pair, plan: Plan) -> Bool {
 
 spec fn ends_in(line: [Text], cell: Str) -> Bool { line.size > 0 and line[line.size - 1] == cell }
 
-// Unless the heading warns of it, no row that can't be run goes unmarked.
+// No row that can't be run goes unmarked.
 spec fn marks_every_dead_end(lines: [List<Text>], plan: Plan) -> Bool {
-  lines.size == 1 + plan.rows.size
-    and (ends_in(lines[0], rows_warning) or every at, row in plan.rows {
-      ends_in(lines[1 + at], "can't be completed")
-        or not is_allowed(row, plan.forbidden)
-        or can_be_completed(row, plan.rules())
-    })
+  lines.size == 1 + plan.rows.size and every at, row in plan.rows {
+    ends_in(lines[1 + at], "can't be completed")
+      or ends_in(lines[1 + at], "not checked")
+      or not is_allowed(row, plan.forbidden)
+      or can_be_completed(row, plan.rules())
+  }
 }
 
 // Unless the heading warns of it, each uncovered pair is marked, or some whole test can hold it.
@@ -147,10 +146,9 @@ fn sheet(lines: [List<Text>]) -> Text {
 fn test_lines(plan: Plan, current: Report) -> List<List<Text>> {
   proved require current.rows.size == plan.rows.size
   proved require every at, row in current.rows { is_fair_status(row.status, plan, at) }
-  proved require if current.is_fully_searched {
-    every at, row in current.rows {
-      row.status is :forbidden(_) | :dead_end or can_be_completed(plan.rows[at], plan.rules())
-    }
+  proved require every at, row in current.rows {
+    row.status is :forbidden(_) | :dead_end | :not_checked
+      or can_be_completed(plan.rows[at], plan.rules())
   }
 
   claim lists_the_tests(result, plan) and marks_every_dead_end(result, plan)
@@ -158,7 +156,7 @@ fn test_lines(plan: Plan, current: Report) -> List<List<Text>> {
   var heading: List<Text> = ["Test"]
   heading.extend(plan.settings.map(setting => setting.name))
   heading.push("Pairs only it covers")
-  heading.push(if current.is_fully_searched { "Note" } else { rows_warning })
+  heading.push("Note")
 
   var lines: List<List<Text>> = [heading]
   for at, row in current.rows { lines.push(test_line(plan, at, row)) }
@@ -170,6 +168,7 @@ fn test_line(plan: Plan, at: Size, reported: RowReport) -> List<Text> {
 
   claim shows_test(result, plan, at)
   claim if reported.status is :dead_end { ends_in(result, "can't be completed") }
+  claim if reported.status is :not_checked { ends_in(result, "not checked") }
 
   row = plan.rows[at]
   var line: List<Text> = ["{at + 1}"]
@@ -190,8 +189,9 @@ spec fn is_fair_status(status: Status, plan: Plan, at: Int) -> Bool {
   0 <= at < plan.rows.size
     and (status is :forbidden(_)) == not is_allowed(plan.rows[at], plan.forbidden)
     and (status is not :dead_end or not can_be_completed(plan.rows[at], plan.rules()))
+    and (status is not :not_checked or not is_whole_test(plan.rows[at], plan.rules()))
     and if status is :redundant {
-      every pair: Pair { not is_lost_without(plan.rows, at, plan.forbidden, pair) }
+      every pair: Pair { not is_lost_without(plan.rows, at, plan.rules(), pair) }
     }
 }
 
@@ -200,11 +200,13 @@ fn row_note(plan: Plan, at: Size, status: Status) -> Text {
 
   claim is_fair_note(result, plan, at)
   claim if status is :dead_end { result == "can't be completed" }
+  claim if status is :not_checked { result == "not checked" }
 
   is_partial = fill.has_fillable_blank(plan.rows[at], plan.rules().sizes)
   match status {
     :forbidden(pair) => "forbidden: {plan.describe(pair)}"
     :dead_end => "can't be completed"
+    :not_checked => "not checked"
     :redundant => if is_partial { "partial and redundant" } else { "redundant" }
     :no_pairs | :needed => if is_partial { "partial" } else { "" }
   }

@@ -13,14 +13,15 @@ test "the export has every test, and then the uncovered pairs" {
     2,iPhone,Telugu,Card,3,
     "3","iPhone","Telugu","UPI","0","forbidden: Device=iPhone + Payment=UPI"
     4,Pixel,Telugu,,0,partial and redundant
-    5,iPhone,Hindi,,1,can't be completed
+    5,iPhone,Hindi,,0,can't be completed
     6,Pixel,Urdu,Card,3,
     7,,Urdu,UPI,1,partial
 
     Uncovered pair,Setting,Value,Other setting,Other value,Note
     1,Device,Pixel,Language,Hindi,
-    2,Device,iPhone,Language,Urdu,
-    3,Language,Hindi,Payment,UPI,
+    2,Device,iPhone,Language,Hindi,impossible
+    3,Device,iPhone,Language,Urdu,
+    4,Language,Hindi,Payment,UPI,
     """
 }
 
@@ -50,7 +51,9 @@ test "each allowed pair is in a test that can count, or is listed, and not both"
     List.filled_by(6, _ => helpers.random_row(edit rng, rules)),
   )
   cells = csv.rows(to_csv(plan), ',')
-  tests = cells[1..7].filter(line => not line[6].starts_with("forbidden"))
+  tests = cells[1..7].filter(
+    line => not line[6].starts_with("forbidden") and line[6] != "can't be completed"
+  )
   for both in pairs.pairs_among(rules.values()) {
     (a, b) = (both.first, both.second)
     is_tested =
@@ -70,12 +73,22 @@ test "a test isn't called partial for a setting that has no values" {
 }
 
 // No whole test exists, but the search can't find that out in time.
-test "both tables say so if the search was cut short" {
+test "a row that the search gave up on says so, and so does the heading of the pairs" {
   plan = helpers.with_rows(helpers.plan_with(helpers.pigeonholes(12)), [helpers.row("AB")])
   lines = lines_of(plan)
-  expect lines[0].ends_with(
-    ",Note (the search stopped early: more rows may be impossible to complete)"
-  )
-  expect lines[1].ends_with(",1,partial")
+  expect lines[0].ends_with(",Note")
+  expect lines[1].ends_with(",0,not checked")
   expect lines[3].ends_with(",Note (the search stopped early: more pairs may be impossible)")
+}
+
+test "the pairs of a row that can't be completed are listed as uncovered" {
+  lines = lines_of(helpers.stuck_client())
+  expect lines[1] == "1,iPhone,Hindi,4G,,0,can't be completed"
+  expect lines[4..].size == 22
+  expect lines.filter(line => line.ends_with("impossible"))
+    == ["8,Device,iPhone,Language,Hindi,impossible"]
+}
+
+test "a row that shares its pair with one that can't be completed is just partial" {
+  expect lines_of(helpers.stuck_client(["BBA_", "_BA_"]))[2] == "2,,Hindi,4G,,1,partial"
 }

@@ -97,7 +97,8 @@ fn cell(plan: Plan, at: Size, column: Column, has_cursor: Bool) {
 fn status(plan: Plan, row: RowReport, width: Size) {
   (text, style) = match row.status {
     :forbidden(pair) => ("forbidden: {short_name(plan, pair)}", problem_style)
-    :dead_end => ("{row.own_pairs.size}, but can't be completed", problem_style)
+    :dead_end => ("can't be completed", problem_style)
+    :not_checked => ("not checked", problem_style)
     :no_pairs => ("no pairs yet", ui.theme().muted)
     :redundant => ("redundant", Style { color: :yellow })
     :needed => (own_pairs(plan, row, width), Style {})

@@ -33,6 +33,14 @@ pub fn pigeonholes(value_count: Size) -> Rules {
   rules
 }
 
+// The same, but the last setting has one more value, M, which goes with everything. A row that has
+// another value there can't be completed, and the search can't find that out in time.
+pub fn pigeonholes_with_spare() -> Rules {
+  var rules = pigeonholes(12)
+  rules.sizes[12] += 1
+  rules
+}
+
 // Makes rules for four settings, where about a third of the pairs are forbidden, so that dead ends
 // are common.
 pub fn random_rules(edit rng: random.Rng) -> Rules {
@@ -51,7 +59,8 @@ pub fn random_row(edit rng: random.Rng, rules: Rules) -> Row {
 
 // Tries every way to fill the blanks, and returns those that have no forbidden pair.
 pub fn all_completions(partial: Row, rules: Rules) -> List<Row> {
-  setting = partial.find(:blank) else {
+  blanks = List.filled_by(partial.size, at => partial[at] is :blank and rules.sizes[at] > 0)
+  setting = blanks.find(true) else {
     is_forbidden = rules.forbidden.any(both => [both.first, both.second].all(value => {
       partial[value.setting] is :typed(index) | :filled(index) and index == value.index
     }))

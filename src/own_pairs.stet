@@ -27,8 +27,16 @@ pub fn show_panel(document: Document, at: Size) {
         "It earns no coverage, since {document.plan.describe(pair)} is forbidden.",
         style: problem_style,
       )
+      :dead_end => ui.text(
+        "It earns no coverage, since every way to complete it has a forbidden pair.",
+        style: problem_style,
+      )
+      :not_checked => ui.text(
+        "It earns no coverage, since the search for a way to complete it gave up. Type more of it, or press f.",
+        style: problem_style,
+      )
       :no_pairs => ui.text("It needs two values to cover a pair.")
-      :redundant | :dead_end | :needed => ui.text("Deleting it would leave the same pairs covered.")
+      :redundant | :needed => ui.text("Deleting it would leave the same pairs covered.")
     })
   }
 

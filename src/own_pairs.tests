@@ -18,6 +18,11 @@ test "the panel says why a row has none" {
   expect driver.press(down).contains("Deleting it would leave the same pairs covered")
 }
 
+test "the panel says that a row that can't be completed earns nothing" {
+  var driver = Driver.new(helpers.stuck_client())
+  expect driver.press("").contains("It earns no coverage, since every way to complete it")
+}
+
 test "p lists those that don't fit" {
   var plan = client(["AAA"])
   plan.add_setting("Network")

@@ -347,16 +347,16 @@ pub fn Plan.fill_row(edit self, at: Size) {
   claim if fails fill.Refusal(_) { not can_be_completed(@rows[at], @rules()) }
   claim if succeeds {
     every pair: Pair {
-      if not is_covered(old @rows, @forbidden, pair)
+      if not is_covered(old @rows, @rules(), pair)
           and fill.can_gain((old @rows)[at], pair, @rules()) {
         any gained: Pair {
-          holds(@rows[at], gained) and not is_covered(old @rows, @forbidden, gained)
+          holds(@rows[at], gained) and not is_covered(old @rows, @rules(), gained)
         }
       }
     }
   }
 
   current = @rules()
-  wanted = coverage.measure(@rows, @forbidden).uncovered(current.values(), @forbidden)
+  wanted = coverage.measure(@rows, current).uncovered(current.values(), @forbidden)
   @rows[at] = fill.complete(@rows[at], current, wanted)
 }

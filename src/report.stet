@@ -3,18 +3,21 @@ import ./coverage { is_covered, is_lost_without, without }
 import ./pairs { Pair, Row, holds, is_allowed }
 import ./plan { Plan, exists_in }
 import ./rules {
-  OutOfSteps, Rules, Search, can_be_completed, can_be_tested, is_allowed_pair, is_partial_row,
+  OutOfSteps, Rules, Search, can_be_completed, can_be_tested, is_allowed_pair, is_whole_test,
 }
+import ./verdict { Verdict }
 
 part proofs/report
 
-// A report is made after every edit, so it may search for only a small part of a second.
+// A report is made after every edit, so the search for impossible pairs may take only a small part
+// of a second.
 const max_steps = 3_000_000
 
 pub type Status =
   | forbidden(Pair)
-  | dead_end  // Its blanks can't be filled without a forbidden pair.
-  | no_pairs  // It has fewer than two values.
+  | dead_end     // Its blanks can't be filled without a forbidden pair.
+  | not_checked  // The search gave up on it.
+  | no_pairs     // It has fewer than two values.
   | redundant
   | needed
 
@@ -26,13 +29,12 @@ pub data Report {
   uncovered: Set<Pair>,
   // The uncovered pairs that aren't forbidden, but that no whole test can hold.
   impossible: Set<Pair>,
-  // If this is false, the search ran out of steps, and may have missed impossible pairs and dead
-  // ends.
+  // If this is false, the search ran out of steps, and may have missed impossible pairs.
   is_fully_searched: Bool,
 }
 
 pub spec fn are_the_covered_pairs(all: Set<Pair>, plan: Plan) -> Bool {
-  every pair: Pair { all.has(pair) == is_covered(plan.rows, plan.forbidden, pair) }
+  every pair: Pair { all.has(pair) == is_covered(plan.rows, plan.rules(), pair) }
 }
 
 pub spec fn are_the_allowed_pairs(all: Set<Pair>, plan: Plan) -> Bool {
@@ -58,8 +60,8 @@ pub fn Report.of(plan: Plan) -> Report {
   claim every at, row in result.rows {
     if row.status is :redundant {
       every pair: Pair {
-        is_covered(without(plan.rows, at), plan.forbidden, pair)
-          == is_covered(plan.rows, plan.forbidden, pair)
+        is_covered(without(plan.rows, at), plan.rules(), pair)
+          == is_covered(plan.rows, plan.rules(), pair)
       }
     }
   }
@@ -67,7 +69,7 @@ pub fn Report.of(plan: Plan) -> Report {
   // A row's own pairs are exactly those that deleting it would lose.
   claim every at, row in result.rows {
     every pair: Pair {
-      row.own_pairs.has(pair) == is_lost_without(plan.rows, at, plan.forbidden, pair)
+      row.own_pairs.has(pair) == is_lost_without(plan.rows, at, plan.rules(), pair)
     }
   }
 
@@ -82,7 +84,7 @@ pub fn Report.of(plan: Plan) -> Report {
       == (plan.has_value(pair.first)
         and plan.has_value(pair.second)
         and not plan.forbidden.has(pair)
-        and not is_covered(plan.rows, plan.forbidden, pair))
+        and not is_covered(plan.rows, plan.rules(), pair))
   }
 
   // No test that could be run has a pair that's called impossible, so nobody skips one in error.
@@ -95,16 +97,27 @@ pub fn Report.of(plan: Plan) -> Report {
     if row.status is :dead_end { not can_be_completed(plan.rows[at], plan.rules()) }
   }
 
-  // Unless the search stopped early, neither label is missing.
+  // Every row that can't be run has a label that says so, or says that it wasn't checked.
+  claim every at, row in result.rows {
+    row.status is :forbidden(_) | :dead_end | :not_checked
+      or can_be_completed(plan.rows[at], plan.rules())
+  }
+
+  // Just the rows that have such a label earn nothing.
+  claim every at, row in result.rows {
+    (row.status is :forbidden(_) | :dead_end | :not_checked)
+      == (Verdict.of(plan.rows[at], plan.rules()) is not :runnable)
+  }
+
+  // A whole test is never left unchecked.
+  claim every at, row in result.rows {
+    if row.status is :not_checked { not is_whole_test(plan.rows[at], plan.rules()) }
+  }
+
+  // Unless the search stopped early, no impossible pair is missed.
   claim if result.is_fully_searched {
     every pair in result.uncovered {
       result.impossible.has(pair) or can_be_tested(pair, plan.rules())
-    }
-  }
-
-  claim if result.is_fully_searched {
-    every at, row in result.rows {
-      row.status is :forbidden(_) | :dead_end or can_be_completed(plan.rows[at], plan.rules())
     }
   }
 
@@ -121,16 +134,11 @@ pub fn Report.of(plan: Plan) -> Report {
   }
 
   current = plan.rules()
-  measured = coverage.measure(plan.rows, plan.forbidden)
+  measured = coverage.measure(plan.rows, current)
   uncovered = measured.uncovered(current.values(), plan.forbidden)
-  obstacles = find_obstacles(plan.rows, uncovered, current)
+  obstacles = find_obstacles(uncovered, current)
   rows = List.filled_by(plan.rows.size, at => RowReport {
-    status: status_of(
-      plan.rows[at],
-      plan.forbidden,
-      obstacles.dead_ends.has(at),
-      measured.is_redundant(at),
-    ),
+    status: status_of(plan.rows[at], measured.verdicts[at], measured.is_redundant(at)),
     own_pairs: measured.only_in[at],
   })
 
@@ -158,33 +166,25 @@ pub proof fn summary_is_exact(plan: Plan, covered: Set<Pair>, allowed: Set<Pair>
 
 // The two numbers are never equal while a pair is left to test.
 pub proof fn full_count_leaves_nothing(plan: Plan, pair: Pair) {
-  require is_allowed_pair(pair, plan.rules()) and not is_covered(plan.rows, plan.forbidden, pair)
+  require is_allowed_pair(pair, plan.rules()) and not is_covered(plan.rows, plan.rules(), pair)
 
   claim Report.of(plan).covered_count < Report.of(plan).pair_count()
 }
 
-fn status_of(row: Row, forbidden: Set<Pair>, is_dead_end: Bool, is_redundant: Bool) -> Status {
-  if pairs.forbidden_pair_in(row, forbidden) is some(pair) { return :forbidden(pair) }
-  if is_dead_end { return :dead_end }
-  if row.count(cell => cell is not :blank) < 2 { return :no_pairs }
-  if is_redundant { :redundant } else { :needed }
-}
-
-type Obstacles {
-  dead_ends: Set<Size> = Set(),
-  impossible: Set<Pair> = Set(),
-  is_fully_searched: Bool = true,
-}
-
-fn find_obstacles(rows: [Row], uncovered: Set<Pair>, current: Rules) -> Obstacles {
-  claim every at in result.dead_ends { at < rows.size and not can_be_completed(rows[at], current) }
-  claim every pair in result.impossible { uncovered.has(pair) and not can_be_tested(pair, current) }
-  claim if result.is_fully_searched {
-    every at, row in rows {
-      if is_partial_row(row, current) { result.dead_ends.has(at) or can_be_completed(row, current) }
-    }
+fn status_of(row: Row, verdict: Verdict, is_redundant: Bool) -> Status {
+  match verdict {
+    :forbidden(pair) => :forbidden(pair)
+    :dead_end => :dead_end
+    :not_checked => :not_checked
+    :runnable if row.count(cell => cell is not :blank) < 2 => :no_pairs
+    :runnable => if is_redundant { :redundant } else { :needed }
   }
+}
 
+type Obstacles { impossible: Set<Pair> = Set(), is_fully_searched: Bool = true }
+
+fn find_obstacles(uncovered: Set<Pair>, current: Rules) -> Obstacles {
+  claim every pair in result.impossible { uncovered.has(pair) and not can_be_tested(pair, current) }
   claim if result.is_fully_searched {
     every pair in uncovered {
       if is_allowed_pair(pair, current) {
@@ -195,10 +195,6 @@ fn find_obstacles(rows: [Row], uncovered: Set<Pair>, current: Rules) -> Obstacle
 
   var found = Obstacles {}, search = Search.new(current, max_steps)
   {
-    for at, row in rows {
-      if not search.can_complete(pairs.values_in(row)) { found.dead_ends.add(at) }
-    }
-
     for pair in uncovered {
       if not search.can_complete([pair.first, pair.second]) { found.impossible.add(pair) }
     }

@@ -49,3 +49,19 @@ test "a pair is covered just when a row that could be run holds it" (seed: u64) 
     expect report.uncovered.has(both) == not runnable.any(row => pairs.has_pair(row, both))
   }
 }
+
+test "fifty rows that the search gives up on earn nothing, and cost an easy row nothing" {
+  var rows = List.filled(each(50, 49), helpers.row("A___________B"))
+  easy = if each(true, false) { rows.size } else { 0 }
+  rows.insert(easy, helpers.row("A___________M"))
+  report = Report.of(helpers.with_rows(helpers.plan_with(helpers.pigeonholes_with_spare()), rows))
+  expect report.summary().starts_with("1 of 10440 pairs covered")
+  for at, reported in report.rows {
+    expect reported
+      == if at == easy {
+        RowReport { status: :needed, own_pairs: pair_set(["A___________M"]) }
+      } else {
+        RowReport { status: :not_checked, own_pairs: Set() }
+      }
+  }
+}

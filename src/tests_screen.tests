@@ -1,5 +1,6 @@
 import random
-import ./driver { Driver, down, escape, left, right }
+import ./driver { Driver, down, escape, left, right, up }
+import ./export
 import ./helpers { client, pair, row, stuck_client }
 
 fn line_with(screen: Str, text: Str) -> Text {
@@ -123,18 +124,6 @@ test "no key is parted from its help at 80 columns" {
   expect line_with(driver.press(""), "f fill").ends_with("d delete")
 }
 
-// This is the example in the first open question of NOTES.md, and changes with its answer.
-test "a row that can't be completed still covers its pairs, so f leaves them to it" {
-  var plan = client(["BB_"], forbidden: ["B_A", "_BB"])
-  plan.add_setting("Network")
-  for name in ["5G", "WiFi", "3G", "4G"] { plan.add_value(3, name) }
-  plan.set_cell(0, 3, :typed(3))
-  var driver = Driver.new(plan)
-  screen = driver.press(down + "f".repeat(20))
-  expect screen.contains("Every pair is covered.") and screen.contains("but can't be completed")
-  expect not driver.plan().rows[1..].any(cells => pairs.has_pair(cells, helpers.pair("_B_D")))
-}
-
 test "f gives a real test to the pairs of a row that can't be completed" {
   var driver = Driver.new(stuck_client())
   screen = driver.press(down + "f".repeat(20))
@@ -143,5 +132,44 @@ test "f gives a real test to the pairs of a row that can't be completed" {
   expect wholes.any(cells => pairs.has_pair(cells, wanted))
   expect screen.contains("21 of 22 pairs covered")
   expect screen.contains("No test can cover any of the pairs that are left.")
-  expect driver.app.document.report.uncovered == Set.of([pair("BB")])
+  expect export.to_csv(driver.plan())
+    .ends_with(",Note\r\n1,Device,iPhone,Language,Hindi,impossible\r\n")
+}
+
+test "a row that can't be completed makes no other redundant, and deleting it loses nothing" {
+  var driver = Driver.new(stuck_client())
+  expect line_with(driver.press(""), "│1 ") == "1 [iPhone] Hindi 4G · can't be completed"
+  screen = driver.press("{down}{right}\rhindi\r{right}\r4g\r")
+  expect line_with(screen, "│2 ") == "2 · Hindi [4G] · 1: Hindi+4G"
+  expect screen.contains(" 1 of 22 pairs covered")
+  expect driver.press("{up}d").contains("Deleted row 1, and lost 0 pairs.")
+}
+
+test "a new value that completes a row lets it earn, until that's undone" {
+  var driver = Driver.new(stuck_client())
+  driver.app.document.change((edit plan) => plan.add_value(3, "Cash"))
+  screen = driver.press("")
+  expect screen.contains("Only row 1 covers 3 pairs") and screen.contains(" 3 of 28 pairs covered")
+  expect driver.press("u").contains(" 0 of 22 pairs covered")
+}
+
+test "a row earns again once it's mended" {
+  var driver = Driver.new(stuck_client())
+  screen = driver.press("{right}\rtelugu\r")
+  expect screen.contains("Only row 1 covers 3 pairs") and screen.contains(" 3 of 22 pairs covered")
+}
+
+// The ninth setting has a spare value, which the first value of the tenth rules out. The search
+// tries that value first, and takes too long for a label to find it hopeless, but not for filling.
+test "a row that's not checked earns nothing, until it's filled" {
+  var rules = helpers.pigeonholes(8)
+  rules.sizes[8] += 1
+  rules.sizes.extend([2, 2, 1, 1])
+  rules.forbidden.extend([pair("________IA"), pair("_________BA")])
+  plan = helpers.with_rows(helpers.plan_with(rules), [row("___________AA")])
+  var driver = Driver.new(plan)
+  screen = driver.press("")
+  expect line_with(screen, "│1 ").ends_with("not checked") and screen.contains(" 0 of ")
+  expect screen.contains("the search for a way to complete it gave up")
+  expect driver.press("f").contains("Filled row 1, which covers 78 more pairs.")
 }

@@ -28,7 +28,8 @@ fn is_forbidden(plan: Plan, row: Row) -> Bool {
 }
 
 fn covered_by(plan: Plan, rows: [Row]) -> Set<Text> {
-  Set.of(rows.filter(row => not is_forbidden(plan, row)).flat_map(row => pairs_in(plan, row)))
+  runnable = rows.filter(row => not helpers.all_completions(row, plan.rules()).is_empty())
+  Set.of(runnable.flat_map(row => pairs_in(plan, row)))
 }
 
 fn check_report(app: App) {
