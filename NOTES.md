@@ -34,7 +34,7 @@
 - Deleting a value blanks its cells and drops its forbidden pairs. Deleting a setting drops its column and its forbidden pairs.
 - Forbidding a pair changes no row. Rows that have it, or can no longer be completed, just stop earning coverage.
 - Undo goes back to the start of this run, and no further.
-- Forbidden pairs can pose a puzzle that would take years to solve. So filling gives up after about a second, and says so. The search for impossible pairs stops sooner. Some of those labels may then be missing, and the Uncovered screen and the Note heading of the export's pairs say so.
+- Forbidden pairs can pose a puzzle that would take years to solve. So filling gives up within about a second, and says so. The search for impossible pairs stops sooner. Some of those labels may then be missing, and the Uncovered screen and the Note heading of the export's pairs say so.
 - The export has every row, with a note on those that are forbidden, can't be completed, are not checked, or are partial or redundant. A blank under a setting that has no values doesn't make a row partial. It replaces the last export. A name that a spreadsheet would run, or change as a number, such as `=1` or `1.10`, gets a `'` in front.
 - A change is saved within about a quarter of a second, or as soon after that as the key in hand is done. It's also saved before Ctrl-Z and at exit. A signal, or closing the terminal, drops the keys that are still waiting.
 - A failed save is shown and tried again. If it still fails at exit, the table is printed, and the exit code is 1, unless a signal stopped the program, which then ends by that signal.

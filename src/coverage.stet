@@ -53,7 +53,7 @@ pub fn measure(rows: [Row], rules: Rules) -> Coverage {
     }
   }
 
-  verdicts = rows.map(row => Verdict.of(row, rules))
+  verdicts = verdict.of_each(rows, rules)
   var covered = Set<Pair>(), repeated = Set<Pair>()
   for at, row in rows {
     invariant every pair: Pair {

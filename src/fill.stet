@@ -2,7 +2,7 @@
 import ./pairs { Cell, Pair, Row, Value, holds, holds_value, is_allowed }
 import ./rules { Rules, Search, can_be_completed, holds_all, is_whole_test, keeps_values }
 
-// About a second of searching.
+// Under a second of searching.
 const max_steps = 50_000_000
 
 pub type Refusal =

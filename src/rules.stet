@@ -1,5 +1,6 @@
 // What a test may hold, and a search for whether a partial one can be completed.
 import ./pairs { Cell, Pair, Row, Value, holds, holds_value, is_allowed }
+import ./rivals { Rivals, clashes, lists_every_clash }
 
 part proofs/rules
 
@@ -104,12 +105,15 @@ pub type Search {
   // The values of each setting that could be left with none. The other settings have a value that
   // goes with everything, so they needn't be searched.
   at_risk: List<List<Value>>,
+  // This is Frozen so that a copy of the search shares it.
+  rivals: Frozen<Map<Value, Rivals>>,
   steps_left: Int,
 }
   claim every values in @at_risk { is_whole_setting(values, @rules.sizes) }
   claim leaves_out_no_risk(@at_risk, @rules)
+  claim lists_every_clash(@rivals.value, @rules.forbidden)
 
-// All of the search's calls share `max_steps`. A step is about one lookup of a pair.
+// All of the search's calls share `max_steps`. A step compares two values.
 pub fn Search.new(rules: Rules, max_steps: Int) -> Search {
   claim identical(result.rules, rules)
 
@@ -133,7 +137,12 @@ pub fn Search.new(rules: Rules, max_steps: Int) -> Search {
     }
   }
 
-  Search { rules, at_risk, steps_left: max_steps }
+  Search {
+    rules,
+    at_risk,
+    rivals: Frozen.of(rivals.of_each_value(rules.forbidden)),
+    steps_left: max_steps,
+  }
 }
 
 // Says whether every other setting can be given a value without making a forbidden pair. It doesn't
@@ -203,7 +212,12 @@ fn Search.narrowed(edit self, options: [List<Value>], chosen: [Value]) -> List<L
 
   @steps_left -= options.sum(values => values.size) * chosen.size
   if @steps_left < 0 { fail OutOfSteps {} }
-  options.map(
-    values => values.filter(value => not chosen.any(other => @rules.forbids(value, other)))
-  )
+
+  var rest = copy options
+  for other in chosen {
+    ruled_out = @rivals.get(other) else continue
+    for edit values in rest { values.retain(value => not ruled_out.has(value)) }
+  }
+
+  rest
 }

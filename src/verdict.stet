@@ -19,12 +19,26 @@ pub fn Verdict.of(row: Row, rules: Rules) -> Verdict {
   claim if result is :dead_end { not can_be_completed(row, rules) }
   claim if is_whole_test(row, rules) { result is :runnable }
 
+  judge(row, Search.new(rules, max_steps))
+}
+
+// This prepares the search just once.
+pub fn of_each(rows: [Row], rules: Rules) -> List<Verdict> {
+  claim result.size == rows.size
+  claim every at, row in rows { result[at] == Verdict.of(row, rules) }
+
+  unused = Search.new(rules, max_steps)
+  rows.map(row => judge(row, unused))
+}
+
+fn judge(row: Row, unused: Search) -> Verdict {
+  rules = unused.rules
   if pairs.forbidden_pair_in(row, rules.forbidden) is some(pair) { return :forbidden(pair) }
   if row.size == rules.sizes.size and not fill.has_fillable_blank(row, rules.sizes) {
     return :runnable
   }
 
-  var search = Search.new(rules, max_steps)
+  var search = copy unused
   can_complete = search.can_complete(pairs.values_in(row)) catch OutOfSteps(_) {
     return :not_checked
   }

@@ -53,12 +53,6 @@ spec fn leaves_out_no_risk(at_risk: [List<Value>], rules: Rules) -> Bool {
   }
 }
 
-spec fn clashes(a: Value, b: Value, forbidden: Set<Pair>) -> Bool {
-  any pair in forbidden {
-    (pair.first == a and pair.second == b) or (pair.first == b and pair.second == a)
-  }
-}
-
 // `rest` has just the options that go with all of the chosen values.
 spec fn is_narrowing(
   rest: [List<Value>],
