@@ -1,7 +1,6 @@
 # Notes
 
 ## Open questions
-- **Should a pair count if it isn't forbidden, but no whole test can hold it?** For example, iPhone may be forbidden with every payment method that Telugu allows. Such a pair stays in the total and in the list of uncovered pairs, so that nothing is hidden from the client.
 - **Should the export protect names that look like dates?** A spreadsheet may turn `Jan 2024`, `SEPT2` or `5 PM` into a date or a time, and these get no `'`. The alternative is to mark every name that has a digit, and Excel would then show `'iPhone 15`.
 - **Should names that can't be seen be refused?** A name may be just a zero-width space, or differ from another only by one. Telugu needs such characters inside words, and a stricter rule would refuse a saved table that already has such a name.
 
@@ -35,6 +34,7 @@
 - Forbidding a pair changes no row. Rows that have it, or can no longer be completed, just stop earning coverage.
 - Undo goes back to the start of this run, and no further.
 - Forbidden pairs can pose a puzzle that would take years to solve. So filling gives up within about a second, and says so. The search for impossible pairs stops sooner. Some of those labels may then be missing, and the Uncovered screen and the Note heading of the export's pairs say so.
+- The total takes a line of its own, above the screens' names, when it doesn't fit beside them.
 - The export has every row, with a note on those that are forbidden, can't be completed, are not checked, or are partial or redundant. A blank under a setting that has no values doesn't make a row partial. It replaces the last export. A name that a spreadsheet would run, or change as a number, such as `=1` or `1.10`, gets a `'` in front.
 - A change is saved within about a quarter of a second, or as soon after that as the key in hand is done. It's also saved before Ctrl-Z and at exit. A signal, or closing the terminal, drops the keys that are still waiting.
 - A failed save is shown and tried again. If it still fails at exit, the table is printed, and the exit code is 1, unless a signal stopped the program, which then ends by that signal.

@@ -1,5 +1,6 @@
 // Runs the whole interface with no terminal.
 import extra/term_ui as ui
+import extra/tui
 import ./app { App }
 import ./plan { Plan }
 import ./view
@@ -19,7 +20,11 @@ pub fn Driver.new(take plan: Plan, size: (Int, Int) = (80, 24)) -> Driver {
 // Returns the text on the screen after these keys.
 pub fn Driver.press(edit self, keys: Str) -> ignorable Text {
   @session.send_keys(keys, uses_alt: false)
-  @session.render((edit provider) => with ui.View = edit provider { view.show(edit @app) }).text()
+  @frame().text()
+}
+
+pub fn Driver.frame(edit self) -> tui.Frame {
+  @session.render((edit provider) => with ui.View = edit provider { view.show(edit @app) })
 }
 
 pub fn Driver.plan(self) -> Plan { @app.document.plan.value }

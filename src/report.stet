@@ -154,13 +154,41 @@ pub fn Report.of(plan: Plan) -> Report {
 
 pub fn Report.pair_count(self) -> Size { @covered_count + @uncovered.size }
 
-pub fn Report.summary(self) -> Text { "{@covered_count} of {@pair_count()} pairs covered" }
+pub fn Report.summary(self) -> Text {
+  counts = "{@covered_count} of {@pair_count()} pairs covered"
+  if @impossible.is_empty() { return counts }
+  if @is_fully_searched {
+    "{counts}, {@impossible.size} impossible"
+  } else {
+    "{counts}, at least {@impossible.size} impossible"
+  }
+}
+
+// No test could add to the coverage.
+pub fn Report.is_finished(self) -> Bool { @uncovered.all(pair => @impossible.has(pair)) }
 
 pub proof fn summary_is_exact(plan: Plan, covered: Set<Pair>, allowed: Set<Pair>) {
   require are_the_covered_pairs(covered, plan) and are_the_allowed_pairs(allowed, plan)
 
   claim if Report.of(plan) returns report and report.summary() returns summary {
-    summary == "{covered.size} of {allowed.size} pairs covered"
+    counts = "{covered.size} of {allowed.size} pairs covered"
+    summary
+      == if report.impossible.is_empty() {
+        counts
+      } else if report.is_fully_searched {
+        "{counts}, {report.impossible.size} impossible"
+      } else {
+        "{counts}, at least {report.impossible.size} impossible"
+      }
+  }
+}
+
+// A table never looks finished while some test could cover a pair that no runnable row holds.
+pub proof fn finished_leaves_nothing(plan: Plan, pair: Pair) {
+  require is_allowed_pair(pair, plan.rules()) and can_be_tested(pair, plan.rules())
+
+  claim if Report.of(plan).is_finished() {
+    any row in plan.rows { holds(row, pair) and can_be_completed(row, plan.rules()) }
   }
 }
 

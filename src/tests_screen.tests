@@ -130,7 +130,7 @@ test "f gives a real test to the pairs of a row that can't be completed" {
   wholes = driver.plan().rows.filter(cells => not cells.has(:blank))
   wanted = pair(each("B_A", "_BA"))
   expect wholes.any(cells => pairs.has_pair(cells, wanted))
-  expect screen.contains("21 of 22 pairs covered")
+  expect screen.contains("21 of 22 pairs covered, 1 impossible")
   expect screen.contains("No test can cover any of the pairs that are left.")
   expect export.to_csv(driver.plan())
     .ends_with(",Note\r\n1,Device,iPhone,Language,Hindi,impossible\r\n")
@@ -141,7 +141,7 @@ test "a row that can't be completed makes no other redundant, and deleting it lo
   expect line_with(driver.press(""), "│1 ") == "1 [iPhone] Hindi 4G · can't be completed"
   screen = driver.press("{down}{right}\rhindi\r{right}\r4g\r")
   expect line_with(screen, "│2 ") == "2 · Hindi [4G] · 1: Hindi+4G"
-  expect screen.contains(" 1 of 22 pairs covered")
+  expect screen.contains(" 1 of 22 pairs covered, 1 impossible")
   expect driver.press("{up}d").contains("Deleted row 1, and lost 0 pairs.")
 }
 
@@ -149,14 +149,16 @@ test "a new value that completes a row lets it earn, until that's undone" {
   var driver = Driver.new(stuck_client())
   driver.app.document.change((edit plan) => plan.add_value(3, "Cash"))
   screen = driver.press("")
-  expect screen.contains("Only row 1 covers 3 pairs") and screen.contains(" 3 of 28 pairs covered")
-  expect driver.press("u").contains(" 0 of 22 pairs covered")
+  expect screen.contains("Only row 1 covers 3 pairs")
+  expect screen.lines()[0].trim().ends_with(" 3 of 28 pairs covered")
+  expect driver.press("u").contains(" 0 of 22 pairs covered, 1 impossible")
 }
 
 test "a row earns again once it's mended" {
   var driver = Driver.new(stuck_client())
   screen = driver.press("{right}\rtelugu\r")
-  expect screen.contains("Only row 1 covers 3 pairs") and screen.contains(" 3 of 22 pairs covered")
+  expect screen.contains("Only row 1 covers 3 pairs")
+    and screen.contains(" 3 of 22 pairs covered, 1 impossible")
 }
 
 // The ninth setting has a spare value, which the first value of the tenth rules out. The search

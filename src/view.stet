@@ -30,18 +30,29 @@ pub fn show(edit app: App) {
   ui.key_help()
 }
 
+// The total gets a line of its own if it doesn't fit beside the screens' names.
 fn header(edit app: App) {
-  ui.row(() => {
-    for screen in Screen.all {
-      is_shown = screen == app.screen
-      ui.label(" {screen.key} {screen.title} ", style: Style { reverse: is_shown, bold: is_shown })
-      if ui.is_pressed(:char(screen.key)) { app.screen = screen }
-    }
-
-    report = app.document.report
-    style = Style { bold: true, color: if report.uncovered.is_empty() { :green } else { :yellow } }
-    ui.label("{report.summary()} ", style: style, align: :right, width: :fill)
+  report = app.document.report
+  total = "{report.summary()} "
+  style = Style { bold: true, color: if report.is_finished() { :green } else { :yellow } }
+  ui.with_size(height: :fit, (width, _) => {
+    is_beside = Screen.all.sum(screen => tab_label(screen).size) + total.size <= width
+    if not is_beside { ui.label(total, style: style, align: :right) }
+    ui.row(() => {
+      tabs(edit app)
+      if is_beside { ui.label(total, style: style, align: :right, width: :fill) }
+    })
   })
+}
+
+fn tab_label(screen: Screen) -> Text { " {screen.key} {screen.title} " }
+
+fn tabs(edit app: App) {
+  for screen in Screen.all {
+    is_shown = screen == app.screen
+    ui.label(tab_label(screen), style: Style { reverse: is_shown, bold: is_shown })
+    if ui.is_pressed(:char(screen.key)) { app.screen = screen }
+  }
 }
 
 fn shared_keys(edit app: App) {
