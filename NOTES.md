@@ -1,8 +1,7 @@
 # Notes
 
 ## Open questions
-- **Should the export protect names that look like dates?** A spreadsheet may turn `Jan 2024`, `SEPT2` or `5 PM` into a date or a time, and these get no `'`. The alternative is to mark every name that has a digit, and Excel would then show `'iPhone 15`.
-- **Should names that can't be seen be refused?** A name may be just a zero-width space, or differ from another only by one. Telugu needs such characters inside words, and a stricter rule would refuse a saved table that already has such a name.
+None.
 
 ## Rules that must always hold
 1. A row with a forbidden pair earns no coverage, not even for its other pairs.
@@ -22,9 +21,10 @@
 15. A whole test always earns coverage, and is never "not checked".
 
 ## Other rules
-- Names are trimmed, can't be blank or have control characters, and can't differ only in case from another setting, or from another value of the same setting.
+- Names are trimmed, can't be blank or have control characters, and can't differ only in case from another setting, or from another value of the same setting. They may have characters that can't be seen, such as a zero-width space.
 - When a value is being chosen, typing its whole name puts it first, even if that's part of another name. If two settings have a value of that name, the earlier setting's is first, and typing `Setting=Value` finds the other.
 - A tester may type a forbidden pair, and is warned. Filling refuses that row until it's mended.
+- Filling searches for longer than a label does, so it may refuse a row as one that can't be completed while the label still says "not checked".
 - Filling changes only blanks. It keeps cells that it filled earlier, and choosing a value in one makes it typed.
 - Filling completes the row or changes nothing. A setting that has no values stays blank.
 - Filling the `new` line adds no row unless that covers a new pair.
