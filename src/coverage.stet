@@ -1,7 +1,7 @@
 // Which pairs the rows cover, and which of those depend on a single row.
 import ./pairs { Pair, Row, Value, holds }
 import ./rules { Rules }
-import ./verdict { Verdict }
+import ./verdict { Verdict, is_fair_verdict }
 
 pub spec fn earns(row: Row, rules: Rules, pair: Pair) -> Bool {
   Verdict.of(row, rules) is :runnable and holds(row, pair)
@@ -38,6 +38,7 @@ fn earned_by(row: Row, verdict: Verdict) -> Set<Pair> {
 pub fn measure(rows: [Row], rules: Rules) -> Coverage {
   claim result.verdicts.size == rows.size
   claim every at, row in rows { result.verdicts[at] == Verdict.of(row, rules) }
+  claim every at, row in rows { is_fair_verdict(result.verdicts[at], row, rules) }
 
   // A pair is covered just when a row that's known to be runnable holds it.
   claim every pair: Pair { result.covered.has(pair) == is_covered(rows, rules, pair) }

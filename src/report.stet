@@ -5,7 +5,7 @@ import ./plan { Plan, exists_in }
 import ./rules {
   OutOfSteps, Rules, Search, can_be_completed, can_be_tested, is_allowed_pair, is_whole_test,
 }
-import ./verdict { Verdict }
+import ./verdict { Verdict, is_fair_verdict }
 
 part proofs/report
 
@@ -142,6 +142,7 @@ pub fn Report.of(plan: Plan) -> Report {
     own_pairs: measured.only_in[at],
   })
 
+  proof covered_pairs_can_be_run(plan, measured.verdicts)
   proof counts_are_exact(plan, measured.covered, uncovered)
   Report {
     rows,

@@ -36,6 +36,15 @@ pub fn of_each_value(forbidden: Set<Pair>) -> Map<Value, Rivals> {
 
   var all = Map<Value, Rivals>()
   for pair in forbidden {
+    invariant every a: Value {
+      every b: Value {
+        (all.get(a) is some(found) and found.has(b)) == any done in forbidden {
+          not _rest.has(done)
+            and ((done.first == a and done.second == b) or (done.first == b and done.second == a))
+        }
+      }
+    }
+
     all.get_or_insert(pair.first, Rivals {}).add(pair.second)
     all.get_or_insert(pair.second, Rivals {}).add(pair.first)
   }

@@ -1,7 +1,9 @@
 // Whether a row could be run, which decides whether it earns coverage.
 import ./fill
-import ./pairs { Pair, Row, is_allowed }
+import ./pairs { Pair, Row, Value, holds_value, is_allowed }
 import ./rules { OutOfSteps, Rules, Search, can_be_completed, is_partial_row, is_whole_test }
+
+part proofs/verdict
 
 // Each row has this many to itself. If rows shared a limit, deleting one could change what another
 // earns. README.md says what it comes to in time.
@@ -13,28 +15,34 @@ pub type Verdict =
   | dead_end     // Its blanks can't be filled without a forbidden pair.
   | not_checked  // The search gave up.
 
-pub fn Verdict.of(row: Row, rules: Rules) -> Verdict {
-  claim (result is :forbidden(_)) == not is_allowed(row, rules.forbidden)
-  claim if result is :runnable and is_partial_row(row, rules) { can_be_completed(row, rules) }
-  claim if result is :dead_end { not can_be_completed(row, rules) }
-  claim if is_whole_test(row, rules) { result is :runnable }
-
-  judge(row, Search.new(rules, max_steps))
+// The verdict is true of the row, and a whole test is always runnable.
+pub spec fn is_fair_verdict(given: Verdict, row: Row, rules: Rules) -> Bool {
+  (given is :forbidden(_)) == not is_allowed(row, rules.forbidden)
+    and (if given is :runnable and is_partial_row(row, rules) { can_be_completed(row, rules) })
+    and (if given is :dead_end { not can_be_completed(row, rules) })
+    and if is_whole_test(row, rules) { given is :runnable }
 }
+
+// Coverage is defined by this, which sees no other row.
+pub fn Verdict.of(row: Row, rules: Rules) -> Verdict { judge(row, Search.new(rules, max_steps)) }
 
 // This prepares the search just once.
 pub fn of_each(rows: [Row], rules: Rules) -> List<Verdict> {
   claim result.size == rows.size
   claim every at, row in rows { result[at] == Verdict.of(row, rules) }
+  claim every at, row in rows { is_fair_verdict(result[at], row, rules) }
 
   unused = Search.new(rules, max_steps)
   rows.map(row => judge(row, unused))
 }
 
 fn judge(row: Row, unused: Search) -> Verdict {
+  claim is_fair_verdict(result, row, unused.rules)
+
   rules = unused.rules
   if pairs.forbidden_pair_in(row, rules.forbidden) is some(pair) { return :forbidden(pair) }
   if row.size == rules.sizes.size and not fill.has_fillable_blank(row, rules.sizes) {
+    proof full_rows_are_whole(row, rules)
     return :runnable
   }
 

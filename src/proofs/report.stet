@@ -1,8 +1,25 @@
-// Why the report's counts are right.
+// Why the report's counts are right, and its covered pairs can be run.
 part of report
+
+proof fn covered_pairs_can_be_run(plan: Plan, verdicts: [Verdict]) {
+  require verdicts.size == plan.rows.size
+  require every at, row in plan.rows { verdicts[at] == Verdict.of(row, plan.rules()) }
+  require every at, row in plan.rows { is_fair_verdict(verdicts[at], row, plan.rules()) }
+
+  claim every pair: Pair {
+    if is_covered(plan.rows, plan.rules(), pair) {
+      any row in plan.rows { holds(row, pair) and can_be_completed(row, plan.rules()) }
+    }
+  }
+
+  prove every at, row in plan.rows {
+    if verdicts[at] is :runnable { can_be_completed(row, plan.rules()) }
+  }
+}
 
 proof fn counts_are_exact(plan: Plan, measured: Set<Pair>, uncovered: Set<Pair>) {
   require are_the_covered_pairs(measured, plan)
+  require every pair in plan.forbidden { not measured.has(pair) }
   require every pair: Pair {
     uncovered.has(pair)
       == (exists_in(plan.settings, pair.first)
