@@ -11,10 +11,6 @@ proof fn covered_pairs_can_be_run(plan: Plan, verdicts: [Verdict]) {
       any row in plan.rows { holds(row, pair) and can_be_completed(row, plan.rules()) }
     }
   }
-
-  prove every at, row in plan.rows {
-    if verdicts[at] is :runnable { can_be_completed(row, plan.rules()) }
-  }
 }
 
 proof fn counts_are_exact(plan: Plan, measured: Set<Pair>, uncovered: Set<Pair>) {

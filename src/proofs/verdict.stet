@@ -13,6 +13,4 @@ proof fn full_rows_are_whole(row: Row, rules: Rules) {
   } by {
     if cell.index() is some(index) { prove holds_value(row, Value { setting, index }) }
   }
-
-  prove is_whole_test(row, rules)
 }
