@@ -19,6 +19,12 @@ None.
 13. If a pair counts as covered, some row holds it that I can run, or can complete to a test that I can run.
 14. Whether a row earns coverage depends only on its own cells, the values and the forbidden pairs, and never on the other rows or their order.
 15. A whole test always earns coverage, and is never "not checked".
+16. A pair counts as passed only if some test held both of its values when I marked it passed, whatever I've edited since. A renamed value is still the same value.
+17. Once any row has a result, each pair that's neither forbidden nor passed is in the export's lists exactly once.
+18. A row with a result is a record. Only deleting a setting or a value changes its cells, and it keeps its result until I change that or delete the row.
+19. Results don't change what's covered, a row's own pairs, what `f` chooses or the total at the top.
+20. No failure drops out of sight: the Results screen names every failed row, beside a suspect pair or by itself.
+21. A retest that's filled is a whole test, and holds no other suspect pair.
 
 ## Other rules
 - Names are trimmed, can't be blank or have control characters, and can't differ only in case from another setting, or from another value of the same setting. They may have characters that can't be seen, such as a zero-width space.
@@ -29,13 +35,20 @@ None.
 - Filling completes the row or changes nothing. A setting that has no values stays blank.
 - Filling the `new` line adds no row unless that covers a new pair.
 - A row that has a forbidden pair, can't be completed, is not checked or has fewer than two values is labeled with the first of those that applies, and not as redundant.
-- Two equal rows are both redundant, and deleting one makes the other needed. So delete one at a time.
+- A row isn't called redundant if it has a result or holds a suspect pair.
+- Otherwise two equal rows are both redundant, and deleting one makes the other needed. So delete one at a time.
 - Deleting a value blanks its cells and drops its forbidden pairs. Deleting a setting drops its column and its forbidden pairs.
 - Forbidding a pair changes no row. Rows that have it, or can no longer be completed, just stop earning coverage.
+- Only a whole test can be marked, even if the row already has that result. A refusal closes the view too. Giving a row the result that it has is no step for undo.
+- The table has a Result column only while some row has a result.
+- A saved row's `"result"` is `"passed"` or `"failed"`, or is left out. Anything else, even `null`, makes the file unreadable. A saved row needn't be whole to have one.
+- A failed row that earns no coverage is named for that, whatever pairs it holds, and isn't listed beside any of them.
+- A retest avoids only forbidden and suspect pairs, so it may hold pairs that haven't been run. It aims at no new coverage. Each Enter adds a row, even if that pair already has a retest.
 - Undo goes back to the start of this run, and no further.
 - Forbidden pairs can pose a puzzle that would take years to solve. So filling gives up within about a second, and says so. The search for impossible pairs stops sooner. Some of those labels may then be missing, and the Uncovered screen and the Note heading of the export's pairs say so.
 - The total takes a line of its own, above the screens' names, when it doesn't fit beside them.
 - The export has every row, with a note on those that are forbidden, can't be completed, are not checked, or are partial or redundant. A blank under a setting that has no values doesn't make a row partial. It replaces the last export. A name that a spreadsheet would run, or change as a number, such as `=1` or `1.10`, gets a `'` in front.
+- The export's tests always end with a Result column. Its third table, of the covered pairs that haven't passed, is there only if some row has a result, and its last heading is always just "Note".
 - A change is saved within about a quarter of a second, or as soon after that as the key in hand is done. It's also saved before Ctrl-Z and at exit. A signal, or closing the terminal, drops the keys that are still waiting.
 - A failed save is shown and tried again. If it still fails at exit, the table is printed, and the exit code is 1, unless a signal stopped the program, which then ends by that signal.
 - One copy of the program can have a folder open at a time. It reads table.json only at the start, so edit that by hand only while it's closed.
