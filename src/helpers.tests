@@ -90,6 +90,24 @@ pub fn stuck_client(rows: [Str] = ["BBA_"]) -> Plan {
   written_plan(settings, ["B__A", "_B_B"], rows)
 }
 
+// A client with two values for each setting, and four rows that cover every pair. Each letter of
+// `results` marks a row: y as passed, n as failed, and _ not at all.
+pub fn covered_client(results: Str = "") -> Plan {
+  settings = ["Device Pixel iPhone", "Language Telugu Hindi", "Payment UPI Card"]
+  with_results(written_plan(settings, [], ["AAA", "ABB", "BAB", "BBA"]), results)
+}
+
+// A row needn't be whole, since later edits can leave any row with a result.
+pub fn with_results(take made: Plan, results: Str) -> Plan {
+  for at, letter in results.bytes {
+    if letter != '_' {
+      made.restore_result(at, if letter == 'y' { :passed } else { :failed })
+    }
+  }
+
+  made
+}
+
 // Each setting is written as its name and then its values.
 fn written_plan(settings: [Str], forbidden: [Str], rows: [Str]) -> Plan {
   var made = Plan.new()
@@ -127,4 +145,17 @@ pub fn plan_with(given: Rules) -> Plan {
 pub fn random_plan(edit rng: random.Rng) -> Plan {
   rules = random_rules(edit rng)
   with_rows(plan_with(rules), List.filled_by(6, _ => random_row(edit rng, rules)))
+}
+
+// A table of ten rows, about half of them whole, where any row may have a result.
+pub fn random_marked_plan(edit rng: random.Rng) -> Plan {
+  rules = random_rules(edit rng)
+  wholes = all_completions(pairs.blank_row(rules.sizes.size), rules)
+  rows = List.filled_by(10, _ => {
+    if wholes.is_empty() or rng.below(2) == 0 { return random_row(edit rng, rules) }
+    wholes[rng.below(wholes.size)]
+  })
+
+  results = rows.map(_ => ["y", "n", "n", "_"][rng.below(4)]).join("")
+  with_results(with_rows(plan_with(rules), rows), results)
 }

@@ -1,11 +1,15 @@
-// All that the tester has entered: the settings and their values, the forbidden pairs and the rows.
+// All that the tester has entered: the settings and their values, the forbidden pairs, the rows and
+// their results.
 import unicode
 import ./coverage { is_covered }
 import ./fill
 import ./pairs { Cell, Pair, Row, Value, holds, holds_value, is_allowed }
-import ./rules { Rules, can_be_completed }
+import ./rules { Rules, can_be_completed, is_whole_test }
 
 pub data Setting { name: Text, values: List<Text> }
+
+// How a test went.
+pub type Result = passed | failed
 
 pub spec fn exists_in(settings: [Setting], value: Value) -> Bool {
   value.setting < settings.size and value.index < settings[value.setting].values.size
@@ -34,7 +38,11 @@ pub type Plan {
   pub readonly settings: List<Setting> = [],
   pub readonly forbidden: Set<Pair> = Set(),
   pub readonly rows: List<Row> = [],
+  // One for each row. A row that hasn't been run has none.
+  pub readonly results: List<Result?> = [],
 }
+  claim @results.size == @rows.size
+
   // No row is out of line with the settings, and nothing refers to a value that isn't there.
   claim every row in @rows { fits(row, @settings) }
   claim every pair in @forbidden {
@@ -44,6 +52,13 @@ pub type Plan {
   // The saved file refers to everything by name, so it would mix up two that had the same one.
   claim @settings.all_distinct(setting => setting.name)
   claim every setting in @settings { setting.values.all_distinct(name => name) }
+
+  // A row with a result is a record. While the settings and the other rows stay, so do its cells.
+  claim every method {
+    if @settings == old @settings and @rows.size == old @rows.size {
+      every at, had in old @results { had is none or @rows[at] == (old @rows)[at] }
+    }
+  }
 
 pub Plan is Equal
 
@@ -96,7 +111,7 @@ pub fn Plan.add_setting(edit self, name: Str) {
   // Each row gains a blank at its end, and all else stays where it was.
   claim if succeeds { @settings.size == old @settings.size + 1 }
   claim (old @settings).is_prefix_of(@settings) and identical(@forbidden, old @forbidden)
-  claim @rows.size == old @rows.size
+  claim @rows.size == old @rows.size and @results == old @results
   claim every at, row in old @rows {
     @rows[at] == if succeeds { row + [:blank] } else { row }
   }
@@ -184,7 +199,7 @@ pub fn Plan.remove_setting(edit self, setting: Size) {
 
   // Only its own column goes.
   claim @settings == (old @settings).without(setting)
-  claim @rows.size == old @rows.size
+  claim @rows.size == old @rows.size and @results == old @results
   claim every at, row in @rows { row == (old @rows)[at].without(setting) }
 
   // Two values that are left are forbidden together just if they were before.
@@ -216,7 +231,7 @@ pub fn Plan.remove_value(edit self, removed: Value) {
   }
 
   // Every other cell shows the name that it did, and is still typed or still filled.
-  claim @rows.size == old @rows.size
+  claim @rows.size == old @rows.size and @results == old @results
   claim every at, row in old @rows {
     every setting, was in row {
       if was is :blank or (setting == removed.setting and holds_value(row, removed)) {
@@ -270,7 +285,7 @@ pub fn Plan.forbid(edit self, pair: Pair) {
     @forbidden.has(other) == (other == pair or (old @forbidden).has(other))
   }
 
-  claim @rows == old @rows and @settings == old @settings
+  claim @rows == old @rows and @settings == old @settings and @results == old @results
 
   @forbidden.add(pair)
 }
@@ -280,29 +295,69 @@ pub fn Plan.allow(edit self, pair: Pair) {
     @forbidden.has(other) == (other != pair and (old @forbidden).has(other))
   }
 
-  claim @rows == old @rows and @settings == old @settings
+  claim @rows == old @rows and @settings == old @settings and @results == old @results
 
   @forbidden.retain(other => other != pair)
 }
 
 pub fn Plan.add_row(edit self) {
-  claim identical(self, Plan { ..old self, rows: @rows }) and @rows.size == old @rows.size + 1
+  claim identical(@forbidden, old @forbidden) and @settings == old @settings
+  claim @rows.size == old @rows.size + 1 and @results == old @results + [none]
   claim (old @rows).is_prefix_of(@rows) and @rows[@rows.size - 1].all(cell => cell is :blank)
 
   @rows.push(pairs.blank_row(@settings.size))
+  @results.push(none)
 }
 
 pub fn Plan.remove_row(edit self, at: Size) {
   require at < @rows.size
 
   claim @rows == coverage.without(old @rows, at) and identical(@forbidden, old @forbidden)
-  claim @settings == old @settings
+  claim @settings == old @settings and @results == (old @results).without(at)
 
   @rows.remove(at)
+  _ = @results.remove(at)
+}
+
+pub fn Plan.has_results(self) -> Bool { @results.any(given => given is not none) }
+
+pub type NotWhole = forbidden(Pair) | partial
+
+pub fn Plan.mark(edit self, at: Size, given: Result) {
+  require at < @rows.size
+
+  // Any whole test can be marked, and no other row.
+  claim succeeds == is_whole_test(@rows[at], @rules())
+  claim identical(self, Plan { ..old self, results: @results })
+  claim @results == if succeeds { (old @results).with_item_at(at, given) } else { old @results }
+
+  if pairs.forbidden_pair_in(@rows[at], @forbidden) is some(pair) { fail NotWhole.forbidden(pair) }
+  if fill.has_fillable_blank(@rows[at], @rules().sizes) { fail NotWhole.partial }
+  @results[at] = given
+}
+
+pub fn Plan.clear_result(edit self, at: Size) {
+  require at < @rows.size
+
+  claim identical(self, Plan { ..old self, results: @results })
+  claim @results == (old @results).with_item_at(at, none)
+
+  @results[at] = none
+}
+
+// This is only for reading a saved table, where a row may have stopped being whole since it was
+// marked.
+pub fn Plan.restore_result(edit self, at: Size, given: Result) {
+  require at < @rows.size
+
+  claim identical(self, Plan { ..old self, results: @results })
+  claim @results == (old @results).with_item_at(at, given)
+
+  @results[at] = given
 }
 
 pub fn Plan.set_cell(edit self, at: Size, setting: Size, cell: Cell) {
-  require at < @rows.size and setting < @settings.size
+  require at < @rows.size and @results[at] is none and setting < @settings.size
   require if cell.index() is some(index) { @has_value(Value { setting, index }) }
 
   claim identical(self, Plan { ..old self, rows: @rows })
@@ -312,7 +367,7 @@ pub fn Plan.set_cell(edit self, at: Size, setting: Size, cell: Cell) {
 }
 
 pub fn Plan.clear_filled_cells(edit self, at: Size) {
-  require at < @rows.size
+  require at < @rows.size and @results[at] is none
 
   // The row keeps every typed cell and nothing else, and the rest of the plan is left alone.
   claim identical(self, Plan { ..old self, rows: @rows }) and @rows.size == old @rows.size
@@ -327,7 +382,7 @@ pub fn Plan.clear_filled_cells(edit self, at: Size) {
 }
 
 pub fn Plan.fill_row(edit self, at: Size) {
-  require at < @rows.size
+  require at < @rows.size and @results[at] is none
 
   // Nothing that the tester entered changes, in this row or anywhere else.
   claim identical(self, Plan { ..old self, rows: @rows }) and @rows.size == old @rows.size

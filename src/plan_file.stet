@@ -1,13 +1,15 @@
 // The JSON in which a plan is saved. It refers to values by name, so people can read and edit it.
 import json { Json }
-import ./pairs { Cell, Pair, Row, Value }
-import ./plan { BadName, Plan }
+import ./pairs { Cell, Pair, Value }
+import ./plan { BadName, Plan, Result }
 
 // From the names of settings to the names of values.
 type Choices = Map<Text, Text>
 
 data SavedSetting is Json { name: Text, values: List<Text> }
-data SavedRow is Json { typed: Choices = Map(), filled: Choices = Map() }
+data SavedRow { typed: Choices = Map(), filled: Choices = Map(), result: Text? = none }
+
+SavedRow is Json { null_is_none = false }
 
 data Saved {
   settings: List<SavedSetting>,
@@ -26,17 +28,19 @@ pub fn encode(plan: Plan) -> Text {
       values: setting.values,
     }),
     forbidden: plan.forbidden.map(pair => choices_of(plan, [pair.first, pair.second])),
-    rows: plan.rows.map(row => saved_row(plan, row)),
+    rows: List.filled_by(plan.rows.size, at => saved_row(plan, at)),
   }
 
   json.pretty(json.encode(saved)) + "\n"
 }
 
-fn saved_row(plan: Plan, row: Row) -> SavedRow {
+fn saved_row(plan: Plan, at: Size) -> SavedRow {
+  row = plan.rows[at]
   values = pairs.values_in(row)
   SavedRow {
     typed: choices_of(plan, values.filter(value => row[value.setting] is :typed(_))),
     filled: choices_of(plan, values.filter(value => row[value.setting] is :filled(_))),
+    result: plan.results[at].map(given => "{given.name}"),
   }
 }
 
@@ -49,7 +53,8 @@ fn choices_of(plan: Plan, values: [Value]) -> Choices {
   choices
 }
 
-// Everything is entered again through the plan's own methods, so it's checked as if it were typed.
+// Everything is entered again through the plan's own methods, so it's checked as if it were typed,
+// except that a row needn't be whole to keep its result.
 pub fn decode(bytes: [u8]) -> Plan {
   saved = json.decode_saved<Saved>(bytes) catch e { fail Invalid { reason: "{e}" } }
   var plan = Plan.new()
@@ -78,6 +83,14 @@ pub fn decode(bytes: [u8]) -> Plan {
 
     for value in values_of(plan, row.filled) {
       plan.set_cell(at, value.setting, :filled(value.index))
+    }
+
+    if row.result is some(name) {
+      given = Result.from_name(name) else fail Invalid {
+        reason: "row {at + 1}'s result is {json.quote(name)}, and not \"passed\" or \"failed\"",
+      }
+
+      plan.restore_result(at, given)
     }
   }
 

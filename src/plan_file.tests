@@ -45,3 +45,24 @@ test "nothing in a file is dropped unread" {
   expect refusal(settings + `,"owner":"Asha"`).contains("isn't known to this version")
   expect refusal(settings + `,"rows":[{"typed":{"A":"x","A":"x"}}]`) != "accepted"
 }
+
+test "a row's result is saved with it, and a row that has none has no such field" {
+  saved = encode(helpers.covered_client("yn")).words().list().join("")
+  expect saved.contains(`"UPI"},"filled":{},"result":"passed"}`)
+  expect saved.contains(`"Card"},"filled":{},"result":"failed"}`)
+  expect saved.count("result") == 2
+}
+
+test "results read back, also on rows that are partial or forbidden" (seed: u64) {
+  var rng = random.new(seed)
+  plan = helpers.random_marked_plan(edit rng)
+  expect decode(encode(plan)) == plan
+}
+
+test "any other result is refused" {
+  expect refusal(settings + `,"rows":[{},{"result":"maybe"}]`)
+    == `row 2's result is "maybe", and not "passed" or "failed"`
+
+  other = each("null", `""`, `"Passed"`, `"not run"`, "true", "1", `["passed"]`, `{"passed":[]}`)
+  expect refusal(settings + `,"rows":[{"result":` + other + "}]").contains("result")
+}
