@@ -4,14 +4,15 @@ import extra/tui { Style }
 import ./document { Document }
 import ./notice { problem_style }
 import ./pairs { Cell, Pair }
-import ./plan { Plan, Setting }
+import ./plan { Plan, Result, Setting }
 import ./report { RowReport }
 
 pub data Cursor { row: Size = 0, setting: Size = 0 }
 
 const number_width = 5
 const max_name_width = 20
-const min_status_width = 28
+const min_status_width = 28  // The results, if there are any, take their column out of this.
+const result_width = 7
 const frame_width = 3  // The panel's borders, and the scrollbar.
 
 // A cell has room for the mark of a filled value, and for the cursor's brackets.
@@ -44,6 +45,7 @@ fn visible_columns(plan: Plan, cursor: Cursor, room: Int) -> List<Column> {
 // Returns the selected row, which the arrows and the mouse may have changed.
 pub fn show(document: Document, cursor: Cursor) -> Size {
   plan = document.plan.value
+  has_results = plan.has_results()
   var selected = cursor.row
   ui.with_size((width, _) => {
     columns = visible_columns(plan, cursor, width - frame_width - number_width - min_status_width)
@@ -52,6 +54,10 @@ pub fn show(document: Document, cursor: Cursor) -> Size {
       selected = ui.list("rows", plan.rows.size + 1, cursor.row, at => ui.row(() => {
         number = if at < plan.rows.size { "{at + 1}" } else { "new" }
         ui.label(number, width: :fixed(number_width))
+        if has_results {
+          result_cell(if at < plan.rows.size { plan.results[at] } else { none })
+        }
+
         for column in columns {
           has_cursor = cursor == Cursor { row: at, setting: column.setting }
           cell(plan, at, column, has_cursor)
@@ -75,12 +81,21 @@ fn heading(columns: [Column], plan: Plan) {
   style = Style { bold: true }
   ui.row(() => {
     ui.label("#", style: style, width: :fixed(number_width))
+    if plan.has_results() {
+      ui.label("Result", style: style, width: :fixed(result_width))
+    }
+
     for column in columns {
       ui.label(" {plan.settings[column.setting].name}", style: style, width: :fixed(column.width))
     }
 
     ui.label(" Pairs only it covers", style: style, width: :fill)
   })
+}
+
+fn result_cell(given: Result?) {
+  style = if given is some(:failed) { problem_style } else { Style { color: :green } }
+  ui.label(given?.name else "", style: style, width: :fixed(result_width))
 }
 
 fn cell(plan: Plan, at: Size, column: Column, has_cursor: Bool) {

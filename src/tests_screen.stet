@@ -8,12 +8,14 @@ import ./own_pairs
 import ./pairs { Cell, Row }
 import ./picker { Choice, Picker }
 import ./plan { Plan }
+import ./result_dialog
 import ./rules { OutOfSteps }
 
 pub type State {
   cursor: Cursor = Cursor {},
   picker: Picker? = none,
   is_listing_pairs: Bool = false,
+  is_marking: Bool = false,
 }
 
 pub fn State.new() -> State { State {} }
@@ -36,27 +38,60 @@ pub fn show(edit state: State, edit document: Document, edit notice: Notice) {
     state.cursor.setting += 1
   }
 
-  if ui.is_pressed(:char('f'), help: "fill") { notice = fill_row(edit state.cursor, edit document) }
-  cell_keys(edit state, edit document, edit notice)
+  if pressed_edit(document.plan.value, state.cursor) is some(asked) {
+    edit_row(asked, edit state, edit document, edit notice)
+  }
+
   if state.cursor.row < document.plan.rows.size { row_keys(edit state, edit document, edit notice) }
 
   show_picker(edit state, edit document)
   if state.is_listing_pairs {
     state.is_listing_pairs = own_pairs.show_dialog(document, state.cursor.row)
   }
+
+  if state.is_marking {
+    state.is_marking = result_dialog.show(edit document, state.cursor.row, edit notice)
+  }
 }
 
-fn cell_keys(edit state: State, edit document: Document, edit notice: Notice) {
-  cursor = state.cursor
-  is_picking = ui.is_pressed(:enter, help: "choose")
-  is_stepping = ui.is_pressed(:char(' '), help: "next")
-  if not is_picking and not is_stepping { return }
+// The ways to change a row's cells.
+type Edit = fill | choose | step | blank | unfill
 
+fn pressed_edit(plan: Plan, cursor: Cursor) -> Edit? {
+  var asked: Edit? = none
+  if ui.is_pressed(:char('f'), help: "fill") { asked = :fill }
+  if ui.is_pressed(:enter, help: "choose") { asked = :choose }
+  if ui.is_pressed(:char(' '), help: "next") { asked = :step }
+  if cursor.row < plan.rows.size {
+    if ui.is_pressed(:backspace, help: "blank") or ui.is_pressed(:delete) { asked = :blank }
+    if ui.is_pressed(:char('c'), help: "unfill") { asked = :unfill }
+  }
+
+  asked
+}
+
+fn edit_row(asked: Edit, edit state: State, edit document: Document, edit notice: Notice) {
+  cursor = state.cursor
+  if cursor.row < document.plan.rows.size and document.plan.results[cursor.row] is not none {
+    notice = :refused("Not changed: row {cursor.row + 1} has a result. Press r and x to clear it.")
+    return
+  }
+
+  match asked {
+    :fill => notice = fill_row(edit state.cursor, edit document)
+    :choose | :step => choose_value(asked, edit state, edit document, edit notice)
+    :blank => set_cell(edit document, cursor, :blank)
+    :unfill => document.change((edit plan) => plan.clear_filled_cells(cursor.row))
+  }
+}
+
+fn choose_value(asked: Edit, edit state: State, edit document: Document, edit notice: Notice) {
+  cursor = state.cursor
   setting = document.plan.settings[cursor.setting]
   current = row_at(document.plan.value, cursor)[cursor.setting].index()
   if setting.values.is_empty() {
     notice = :refused("{setting.name} has no values. Press 1 to add them.")
-  } else if is_picking {
+  } else if asked is :choose {
     state.picker = Picker { selected: current else 0 }
   } else {
     next = if current is some(index) { (index + 1) % setting.values.size } else { 0 }
@@ -66,14 +101,6 @@ fn cell_keys(edit state: State, edit document: Document, edit notice: Notice) {
 
 fn row_keys(edit state: State, edit document: Document, edit notice: Notice) {
   cursor = state.cursor
-  if ui.is_pressed(:backspace, help: "blank") or ui.is_pressed(:delete) {
-    set_cell(edit document, cursor, :blank)
-  }
-
-  if ui.is_pressed(:char('c'), help: "unfill") {
-    document.change((edit plan) => plan.clear_filled_cells(cursor.row))
-  }
-
   if ui.is_pressed(:char('p'), help: "pairs") { state.is_listing_pairs = true }
 
   if ui.is_pressed(:char('d'), help: "delete") {
@@ -81,6 +108,8 @@ fn row_keys(edit state: State, edit document: Document, edit notice: Notice) {
     document.change((edit plan) => plan.remove_row(cursor.row))
     notice = :done("Deleted row {cursor.row + 1}, and lost {lost.with_noun("pair", "pairs")}.")
   }
+
+  if ui.is_pressed(:char('r'), help: "result") { state.is_marking = true }
 }
 
 type NothingToGain {}

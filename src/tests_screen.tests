@@ -1,7 +1,7 @@
 import random
 import ./driver { Driver, down, escape, left, right, up }
 import ./export
-import ./helpers { client, pair, row, stuck_client }
+import ./helpers { client, covered_client, pair, row, stuck_client }
 
 fn line_with(screen: Str, text: Str) -> Text {
   line = screen.lines().first_where(each => each.contains(text)) else panic("no {text} in {screen}")
@@ -174,4 +174,29 @@ test "a row that's not checked earns nothing, until it's filled" {
   expect line_with(screen, "│1 ").ends_with("not checked") and screen.contains(" 0 of ")
   expect screen.contains("the search for a way to complete it gave up")
   expect driver.press("f").contains("Filled row 1, which covers 78 more pairs.")
+}
+
+test "the table shows each row's result" {
+  var driver = Driver.new(covered_client("yn"))
+  screen = driver.press("")
+  expect line_with(screen, "│#") == "# Result Device Language Payment Pairs only it covers"
+  expect line_with(screen, "│1 ").starts_with("1 passed [Pixel] Telugu UPI 3: ")
+  expect line_with(screen, "│2 ").starts_with("2 failed Pixel Hindi Card 3: ")
+  expect line_with(screen, "│3 ").starts_with("3 iPhone Telugu Card 3: ")
+}
+
+test "no key changes the cells of a row with a result, until that's cleared" {
+  plan = helpers.with_results(client(["aA_"]), each("y", "n"))
+  var driver = Driver.new(plan)
+  keys = each("\r\r", " ", "\x7f", "\x1b[3~", "c", "f")
+  expect driver.press(keys).contains("Not changed: row 1 has a result.")
+  expect driver.plan() == plan
+  driver.press("rx" + keys)
+  expect driver.plan().rows != plan.rows
+}
+
+test "a row with a result can be deleted, and the others keep theirs" {
+  var driver = Driver.new(covered_client("yn"))
+  expect line_with(driver.press("d"), "│1 ").starts_with("1 failed [Pixel] Hindi Card")
+  expect driver.plan().results == [:failed, none, none]
 }

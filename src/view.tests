@@ -9,7 +9,20 @@ import ./plan_file
 
 // Some keys are listed more than once, so that runs spend most of their time on the table.
 const single_keys = "123334acdfffprsuU  \r\r\x7f"
-const longer_keys: List<Text> = ["x\r", escape, escape, up, down, down, left, right, right]
+
+const longer_keys: List<Text> = [
+  "x\r",
+  escape,
+  escape,
+  up,
+  down,
+  down,
+  left,
+  right,
+  right,
+  "ry",
+  "rn",
+]
 
 fn pairs_in(plan: Plan, row: Row) -> List<Text> {
   var names = List<Text>(), found = List<Text>()
@@ -91,6 +104,9 @@ const edits: List<Text> = [
   "3{left}\x7f",
   "3{up}c",
   "3d",
+  "3ry",
+  "3{up}rn",
+  "3rx",
   "1{down}d",
   "1{up}r2\r{escape}",
   "1sNetwork\r{escape}",
