@@ -26,7 +26,7 @@ pub data Coverage {
   only_in: List<Set<Pair>>,
 }
 
-fn earned_by(row: Row, verdict: Verdict) -> Set<Pair> {
+pub fn earned_by(row: Row, verdict: Verdict) -> Set<Pair> {
   claim every pair: Pair {
     result.has(pair) == (verdict is :runnable and holds(row, pair))
   }

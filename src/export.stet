@@ -208,7 +208,7 @@ fn row_note(plan: Plan, at: Size, status: Status) -> Text {
     :dead_end => "can't be completed"
     :not_checked => "not checked"
     :redundant => if is_partial { "partial and redundant" } else { "redundant" }
-    :no_pairs | :needed => if is_partial { "partial" } else { "" }
+    :no_pairs | :kept | :needed => if is_partial { "partial" } else { "" }
   }
 }
 

@@ -116,6 +116,7 @@ fn status(plan: Plan, row: RowReport, width: Size) {
     :not_checked => ("not checked", problem_style)
     :no_pairs => ("no pairs yet", ui.theme().muted)
     :redundant => ("redundant", Style { color: :yellow })
+    :kept => ("none of its own", ui.theme().muted)
     :needed => (own_pairs(plan, row, width), Style {})
   }
 

@@ -1,7 +1,7 @@
 // Short ways to write rows and pairs in tests.
 import random
 import ./pairs { Cell, Pair, Row, Value }
-import ./plan { Plan }
+import ./plan { Plan, Result }
 import ./rules { Rules }
 
 // Reads a row such as "A_b". A capital is a typed cell, a small letter is a filled one, and _ is a
@@ -158,4 +158,15 @@ pub fn random_marked_plan(edit rng: random.Rng) -> Plan {
 
   results = rows.map(_ => ["y", "n", "n", "_"][rng.below(4)]).join("")
   with_results(with_rows(plan_with(rules), rows), results)
+}
+
+// The numbers of the rows that have this result, hold the pair and can be completed.
+pub fn rows_earning(plan: Plan, both: Pair, given: Result) -> List<Int> {
+  var numbers = List<Int>()
+  for at, cells in plan.rows {
+    if plan.results[at] != given or not pairs.has_pair(cells, both) { continue }
+    if not all_completions(cells, plan.rules()).is_empty() { numbers.push(at + 1) }
+  }
+
+  numbers
 }

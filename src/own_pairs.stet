@@ -36,6 +36,9 @@ pub fn show_panel(document: Document, at: Size) {
         style: problem_style,
       )
       :no_pairs => ui.text("It needs two values to cover a pair.")
+      :kept if document.plan.results[at] is none =>
+        ui.text("Other rows cover its pairs, but it holds a suspect pair.")
+      :kept => ui.text("Other rows cover its pairs, but it's the record of a test.")
       :redundant | :needed => ui.text("Deleting it would leave the same pairs covered.")
     })
   }

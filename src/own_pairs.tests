@@ -40,3 +40,10 @@ test "p shows the whole of a pair whose names are long" {
   var driver = Driver.new(plan)
   expect driver.press("p").contains("password")
 }
+
+test "the panel says why a row with none isn't redundant" {
+  var driver = Driver.new(helpers.with_results(client(["AAA", "AAA"]), "n"))
+  expect driver.press("").contains("but it's the record of a test.")
+  screen = driver.press(down)
+  expect screen.contains("but it holds a suspect pair.") and not screen.contains("redundant")
+}

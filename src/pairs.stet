@@ -33,6 +33,11 @@ pub fn Pair.between(a: Value, b: Value) -> Pair? {
   if a.setting < b.setting { Pair { first: a, second: b } } else { Pair { first: b, second: a } }
 }
 
+// Pairs are listed in this order.
+pub fn Pair.position(self) -> (Size, Size, Size, Size) {
+  (@first.setting, @first.index, @second.setting, @second.index)
+}
+
 pub fn has_both(pairs: Set<Pair>, a: Value, b: Value) -> Bool {
   Pair.between(a, b) is some(pair) and pairs.has(pair)
 }
@@ -56,6 +61,15 @@ pub fn has_pair(row: [Cell], pair: Pair) -> Bool {
 
   value_at(row, pair.first.setting) == pair.first
     and value_at(row, pair.second.setting) == pair.second
+}
+
+pub fn has_any_pair(row: [Cell], all: Set<Pair>) -> Bool {
+  claim result == any pair in all { holds(row, pair) }
+
+  values = values_in(row)
+  values.any(first => values.any(second => {
+    first.setting < second.setting and all.has(Pair { first, second })
+  }))
 }
 
 pub fn values_in(row: [Cell]) -> List<Value> {

@@ -1,6 +1,7 @@
 // What the screen and the export say about a plan.
-import ./coverage { is_covered, is_lost_without, without }
-import ./pairs { Pair, Row, holds, is_allowed }
+import ./coverage { Coverage, is_covered, is_lost_without, without }
+import ./findings { Findings, is_passed, is_suspect }
+import ./pairs { Pair, holds, is_allowed }
 import ./plan { Plan, exists_in }
 import ./rules {
   OutOfSteps, Rules, Search, can_be_completed, can_be_tested, is_allowed_pair, is_whole_test,
@@ -19,6 +20,7 @@ pub type Status =
   | not_checked  // The search gave up on it.
   | no_pairs     // It has fewer than two values.
   | redundant
+  | kept  // It has no pairs of its own, but has a result or holds a suspect pair.
   | needed
 
 pub data RowReport { status: Status, own_pairs: Set<Pair> }
@@ -31,6 +33,7 @@ pub data Report {
   impossible: Set<Pair>,
   // If this is false, the search ran out of steps, and may have missed impossible pairs.
   is_fully_searched: Bool,
+  findings: Findings,
 }
 
 pub spec fn are_the_covered_pairs(all: Set<Pair>, plan: Plan) -> Bool {
@@ -65,6 +68,17 @@ pub fn Report.of(plan: Plan) -> Report {
       }
     }
   }
+
+  // Nobody is told to delete a record, or a row that could help to track down a failure.
+  claim every at, row in result.rows {
+    if row.status is :redundant {
+      plan.results[at] is none
+        and every pair: Pair { not (holds(plan.rows[at], pair) and is_suspect(pair, plan)) }
+    }
+  }
+
+  claim every pair: Pair { result.findings.passed.has(pair) == is_passed(pair, plan) }
+  claim every pair: Pair { result.findings.suspects.has(pair) == is_suspect(pair, plan) }
 
   // A row's own pairs are exactly those that deleting it would lose.
   claim every at, row in result.rows {
@@ -137,8 +151,9 @@ pub fn Report.of(plan: Plan) -> Report {
   measured = coverage.measure(plan.rows, current)
   uncovered = measured.uncovered(current.values(), plan.forbidden)
   obstacles = find_obstacles(uncovered, current)
+  found = Findings.of(plan, measured.verdicts)
   rows = List.filled_by(plan.rows.size, at => RowReport {
-    status: status_of(plan.rows[at], measured.verdicts[at], measured.is_redundant(at)),
+    status: status_of(plan, at, measured, found),
     own_pairs: measured.only_in[at],
   })
 
@@ -150,6 +165,7 @@ pub fn Report.of(plan: Plan) -> Report {
     uncovered,
     impossible: obstacles.impossible,
     is_fully_searched: obstacles.is_fully_searched,
+    findings: found,
   }
 }
 
@@ -200,13 +216,16 @@ pub proof fn full_count_leaves_nothing(plan: Plan, pair: Pair) {
   claim Report.of(plan).covered_count < Report.of(plan).pair_count()
 }
 
-fn status_of(row: Row, verdict: Verdict, is_redundant: Bool) -> Status {
-  match verdict {
+fn status_of(plan: Plan, at: Size, measured: Coverage, found: Findings) -> Status {
+  row = plan.rows[at]
+  match measured.verdicts[at] {
     :forbidden(pair) => :forbidden(pair)
     :dead_end => :dead_end
     :not_checked => :not_checked
     :runnable if row.count(cell => cell is not :blank) < 2 => :no_pairs
-    :runnable => if is_redundant { :redundant } else { :needed }
+    :runnable if not measured.is_redundant(at) => :needed
+    :runnable if plan.results[at] is not none or pairs.has_any_pair(row, found.suspects) => :kept
+    :runnable => :redundant
   }
 }
 

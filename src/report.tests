@@ -65,3 +65,26 @@ test "fifty rows that the search gives up on earn nothing, and cost an easy row 
       }
   }
 }
+
+test "a row isn't called redundant if it has a result or holds a suspect pair" {
+  plan = client(["AAA", "AAA", "AA_", "BBB", "BBB", "BB_"])
+  expect statuses(plan).all(status => status is :redundant)
+  expect statuses(helpers.with_results(plan, "y__n"))
+    == [:kept, :redundant, :redundant, :kept, :kept, :kept]
+}
+
+test "results change no coverage, no row's own pairs, no total and no filling" (seed: u64) {
+  var rng = random.new(seed)
+  var marked = helpers.random_marked_plan(edit rng)
+  var plain = helpers.with_rows(helpers.plan_with(marked.rules()), marked.rows)
+  (with_results, without_results) = (Report.of(marked), Report.of(plain))
+  expect with_results.summary() == without_results.summary()
+  expect with_results.uncovered == without_results.uncovered
+  for at, row in with_results.rows { expect row.own_pairs == without_results.rows[at].own_pairs }
+
+  marked.add_row()
+  plain.add_row()
+  marked.fill_row(10) catch _ {}
+  plain.fill_row(10) catch _ {}
+  expect marked.rows == plain.rows
+}
