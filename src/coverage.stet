@@ -26,12 +26,12 @@ pub data Coverage {
   only_in: List<Set<Pair>>,
 }
 
-pub fn earned_by(row: Row, verdict: Verdict) -> Set<Pair> {
+pub fn earned_by(row: Row, verdict: Verdict) -> List<Pair> {
   claim every pair: Pair {
     result.has(pair) == (verdict is :runnable and holds(row, pair))
   }
 
-  if verdict is not :runnable { return Set() }
+  if verdict is not :runnable { return [] }
   pairs.pairs_among(pairs.values_in(row))
 }
 
@@ -66,11 +66,14 @@ pub fn measure(rows: [Row], rules: Rules) -> Coverage {
     }
 
     earned = earned_by(row, verdicts[at])
-    repeated.add_all(earned.intersection(covered))
-    covered.add_all(earned)
+    repeated.extend(earned.filter(pair => covered.has(pair)))
+    covered.extend(earned)
   }
 
-  only_in = List.filled_by(rows.size, at => earned_by(rows[at], verdicts[at]).difference(repeated))
+  only_in = List.filled_by(rows.size, at => {
+    Set.of(earned_by(rows[at], verdicts[at]).filter(pair => not repeated.has(pair)))
+  })
+
   Coverage { verdicts, covered, only_in }
 }
 
@@ -95,5 +98,7 @@ pub fn Coverage.uncovered(self, values: [Value], forbidden: Set<Pair>) -> Set<Pa
         and not @covered.has(pair))
   }
 
-  pairs.pairs_among(values).filter(pair => not forbidden.has(pair) and not @covered.has(pair))
+  Set.of(
+    pairs.pairs_among(values).filter(pair => not forbidden.has(pair) and not @covered.has(pair))
+  )
 }

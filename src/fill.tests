@@ -50,7 +50,7 @@ test "a row is filled whenever it can be, and gains a pair whenever it can" (see
   rules = helpers.random_rules(edit rng)
   for _ in 0..10 {
     partial = helpers.random_row(edit rng, rules)
-    wanted = pairs.pairs_among(rules.values()).filter(_ => rng.below(6) == 0)
+    wanted = Set.of(pairs.pairs_among(rules.values()).filter(_ => rng.below(6) == 0))
     completions = helpers.all_completions(partial, rules)
     filled = complete(partial, rules, wanted) catch Refusal(_) {
       expect completions.is_empty()

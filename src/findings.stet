@@ -32,23 +32,30 @@ pub fn Findings.of(plan: Plan, verdicts: [Verdict]) -> Findings {
   claim every pair: Pair { result.passed.has(pair) == is_passed(pair, plan) }
   claim every pair: Pair { result.suspects.has(pair) == is_suspect(pair, plan) }
 
-  passed = Set.of(count_rows(plan, verdicts, :passed).keys())
-  var ranked = count_rows(plan, verdicts, :failed).into_list()
-  ranked.retain(((pair, _)) => not passed.has(pair))
+  var passed = Set<Pair>()
+  for at, row in plan.rows {
+    if plan.results[at] is some(:passed) { passed.extend(coverage.earned_by(row, verdicts[at])) }
+  }
+
+  var ranked = count_failures(plan, verdicts, passed).into_list()
   ranked.sort_by(((pair, count)) => (-count, pair.position()))
   Findings { passed, suspects: Set.of(ranked.map(((pair, _)) => pair)) }
 }
 
-// Says how many rows with this result earn each pair, if any do.
-fn count_rows(plan: Plan, verdicts: [Verdict], given: Result) -> Map<Pair, Int> {
+// Says how many failed rows earn each pair that hasn't passed, if any do.
+fn count_failures(plan: Plan, verdicts: [Verdict], passed: Set<Pair>) -> Map<Pair, Int> {
   proved require are_the_verdicts(verdicts, plan)
 
-  claim every pair: Pair { result.has(pair) == has_result(pair, given, plan) }
+  claim every pair: Pair {
+    result.has(pair) == (has_result(pair, :failed, plan) and not passed.has(pair))
+  }
 
   var counts = Map<Pair, Int>()
   for at, row in plan.rows {
-    if plan.results[at] != given { continue }
-    for pair in coverage.earned_by(row, verdicts[at]) { counts.increment(pair) }
+    if plan.results[at] is not some(:failed) { continue }
+    for pair in coverage.earned_by(row, verdicts[at]) {
+      if not passed.has(pair) { counts.increment(pair) }
+    }
   }
 
   counts

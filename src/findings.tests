@@ -25,7 +25,7 @@ test "a row that earns no coverage passes no pair, and makes none suspect" {
 test "the pairs and their order agree with looking at each pair by itself" (seed: u64) {
   var rng = random.new(seed)
   plan = helpers.random_marked_plan(edit rng)
-  all = pairs.pairs_among(plan.rules().values()).keys()
+  all = pairs.pairs_among(plan.rules().values())
   passed = all.filter(both => not helpers.rows_earning(plan, both, :passed).is_empty())
   var suspects = List<Pair>()
   for count in reverse 1..plan.rows.size + 1 {

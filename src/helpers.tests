@@ -45,7 +45,7 @@ pub fn pigeonholes_with_spare() -> Rules {
 // are common.
 pub fn random_rules(edit rng: random.Rng) -> Rules {
   var rules = Rules { sizes: List.filled_by(4, _ => 1 + rng.below(3)), forbidden: Set() }
-  rules.forbidden = pairs.pairs_among(rules.values()).filter(_ => rng.below(3) == 0)
+  rules.forbidden = Set.of(pairs.pairs_among(rules.values()).filter(_ => rng.below(3) == 0))
   rules
 }
 

@@ -83,13 +83,14 @@ pub fn values_in(row: [Cell]) -> List<Value> {
   values
 }
 
-// Returns every pair that can be made from these values.
-pub fn pairs_among(values: [Value]) -> Set<Pair> {
+// Returns every pair that can be made from these values. Hashing them into a Set would take much of
+// an edit's time.
+pub fn pairs_among(values: [Value]) -> List<Pair> {
   claim every pair: Pair {
     result.has(pair) == (values.has(pair.first) and values.has(pair.second))
   }
 
-  var found = Set<Pair>()
+  var found = List<Pair>()
   for i, first in values {
     for j, second in values {
       invariant every pair: Pair {
@@ -98,7 +99,7 @@ pub fn pairs_among(values: [Value]) -> Set<Pair> {
             or (pair.first == first and values[..j].has(pair.second)))
       }
 
-      if first.setting < second.setting { found.add(Pair { first, second }) }
+      if first.setting < second.setting { found.push(Pair { first, second }) }
     }
   }
 

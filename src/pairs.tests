@@ -6,7 +6,7 @@ test "a pair is the same whichever value comes first" (a: Value, b: Value) {
 }
 
 test "a row's pairs come from its typed and filled cells" {
-  expect pairs_among(values_in(row("A_bC"))) == pair_set(["A_B", "A__C", "__BC"])
+  expect pairs_among(values_in(row("A_bC"))) == pair_set(["A_B", "A__C", "__BC"]).keys()
   expect pairs_among(values_in(row("_A_"))).is_empty()
 }
 

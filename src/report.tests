@@ -45,7 +45,7 @@ test "a pair is covered just when a row that could be run holds it" (seed: u64) 
   plan = helpers.random_plan(edit rng)
   report = Report.of(plan)
   runnable = plan.rows.filter(row => not helpers.all_completions(row, plan.rules()).is_empty())
-  for both in pairs.pairs_among(plan.rules().values()).difference(plan.forbidden) {
+  for both in Set.of(pairs.pairs_among(plan.rules().values())).difference(plan.forbidden) {
     expect report.uncovered.has(both) == not runnable.any(row => pairs.has_pair(row, both))
   }
 }

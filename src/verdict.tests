@@ -11,7 +11,7 @@ test "the search gives up on a hard row, but not on an easy one or a whole one" 
 test "no row goes unchecked with 30 settings of 10 values and 300 forbidden pairs" {
   var rng = random.new(each(1, 2, 3))
   var rules = Rules { sizes: List.filled(30, Size(10)), forbidden: Set() }
-  var drawn = pairs.pairs_among(rules.values()).keys()
+  var drawn = pairs.pairs_among(rules.values())
   rng.shuffle(edit drawn)
   rules.forbidden = Set.of(drawn[..300])
   for both in drawn[300..400] {
