@@ -3,6 +3,7 @@ import ./document { Document }
 import ./forbidden_screen
 import ./notice { Notice }
 import ./plan { Plan }
+import ./results_screen
 import ./tests_screen
 import ./uncovered_screen
 import ./values_screen
@@ -12,6 +13,7 @@ pub table Screen | key: Char | title: Str {
   forbidden      | '2'       | "Forbidden"
   tests          | '3'       | "Tests"
   uncovered      | '4'       | "Uncovered"
+  results        | '5'       | "Results"
 }
 
 pub data App {
@@ -22,6 +24,7 @@ pub data App {
   forbidden: forbidden_screen.State = forbidden_screen.State.new(),
   tests: tests_screen.State = tests_screen.State.new(),
   uncovered: uncovered_screen.State = uncovered_screen.State.new(),
+  results: results_screen.State = results_screen.State.new(),
 }
 
 pub fn App.new(take plan: Plan) -> App {

@@ -20,10 +20,35 @@ pub spec fn are_the_verdicts(verdicts: [Verdict], plan: Plan) -> Bool {
     and every at, row in plan.rows { verdicts[at] == Verdict.of(row, plan.rules()) }
 }
 
+// What a failed row has to say about the cause.
+pub type Clue = suspects | no_suspects | no_coverage
+
+pub data Failure { row: Size, clue: Clue }
+
+// The row failed, and the clue is true of it.
+pub spec fn is_fair_failure(failure: Failure, plan: Plan) -> Bool {
+  failure.row < plan.rows.size
+    and plan.results[failure.row] is some(:failed)
+    and (failure.clue is :no_coverage)
+      == (Verdict.of(plan.rows[failure.row], plan.rules()) is not :runnable)
+    and (failure.clue is :suspects) == any pair: Pair {
+      is_suspect(pair, plan) and earns(plan.rows[failure.row], plan.rules(), pair)
+    }
+}
+
+pub spec fn are_the_failures(failures: [Failure], plan: Plan) -> Bool {
+  (every failure in failures { is_fair_failure(failure, plan) })
+    and every at, given in plan.results {
+      given is not some(:failed) or any failure in failures { failure.row == at }
+    }
+}
+
 pub data Findings {
   passed: Set<Pair>,
   // Those that the most failed rows earn come first. Ties are in the order of the uncovered pairs.
   suspects: Set<Pair>,
+  // One for each failed row, in order.
+  failures: List<Failure>,
 }
 
 pub fn Findings.of(plan: Plan, verdicts: [Verdict]) -> Findings {
@@ -31,6 +56,7 @@ pub fn Findings.of(plan: Plan, verdicts: [Verdict]) -> Findings {
 
   claim every pair: Pair { result.passed.has(pair) == is_passed(pair, plan) }
   claim every pair: Pair { result.suspects.has(pair) == is_suspect(pair, plan) }
+  claim are_the_failures(result.failures, plan)
 
   var passed = Set<Pair>()
   for at, row in plan.rows {
@@ -39,7 +65,15 @@ pub fn Findings.of(plan: Plan, verdicts: [Verdict]) -> Findings {
 
   var ranked = count_failures(plan, verdicts, passed).into_list()
   ranked.sort_by(((pair, count)) => (-count, pair.position()))
-  Findings { passed, suspects: Set.of(ranked.map(((pair, _)) => pair)) }
+  suspects = Set.of(ranked.map(((pair, _)) => pair))
+  Findings { passed, failures: list_failures(plan, verdicts, suspects), suspects }
+}
+
+// Returns the failed rows that earn this suspect pair.
+pub fn Findings.rows_that_blame(self, pair: Pair, plan: Plan) -> List<Size> {
+  @failures
+    .filter(failure => failure.clue is :suspects and pairs.has_pair(plan.rows[failure.row], pair))
+    .map(failure => failure.row)
 }
 
 // Says how many failed rows earn each pair that hasn't passed, if any do.
@@ -59,4 +93,27 @@ fn count_failures(plan: Plan, verdicts: [Verdict], passed: Set<Pair>) -> Map<Pai
   }
 
   counts
+}
+
+fn list_failures(plan: Plan, verdicts: [Verdict], suspects: Set<Pair>) -> List<Failure> {
+  proved require are_the_verdicts(verdicts, plan)
+  proved require every pair: Pair { suspects.has(pair) == is_suspect(pair, plan) }
+
+  claim are_the_failures(result, plan)
+
+  var failures = List<Failure>()
+  for at, row in plan.rows {
+    if plan.results[at] is not some(:failed) { continue }
+    clue: Clue = if verdicts[at] is not :runnable {
+      :no_coverage
+    } else if pairs.has_any_pair(row, suspects) {
+      :suspects
+    } else {
+      :no_suspects
+    }
+
+    failures.push(Failure { row: at, clue })
+  }
+
+  failures
 }

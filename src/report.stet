@@ -1,6 +1,6 @@
 // What the screen and the export say about a plan.
 import ./coverage { Coverage, is_covered, is_lost_without, without }
-import ./findings { Findings, is_passed, is_suspect }
+import ./findings { Findings, are_the_failures, is_passed, is_suspect }
 import ./pairs { Pair, holds, is_allowed }
 import ./plan { Plan, exists_in }
 import ./rules {
@@ -79,6 +79,7 @@ pub fn Report.of(plan: Plan) -> Report {
 
   claim every pair: Pair { result.findings.passed.has(pair) == is_passed(pair, plan) }
   claim every pair: Pair { result.findings.suspects.has(pair) == is_suspect(pair, plan) }
+  claim are_the_failures(result.findings.failures, plan)
 
   // A row's own pairs are exactly those that deleting it would lose.
   claim every at, row in result.rows {

@@ -67,4 +67,8 @@ test "at 80 by 24, thirty long names can be read in full, and the result beside 
 
   driver.press("n")
   for _ in 0..30 { expect driver.press(right).contains("│1    failed [~V") }
+
+  top = driver.press("").lines()
+  expect top[0].trim() == "435 of 1740 pairs covered"
+  expect top[1].trim() == "1 Values  2 Forbidden  3 Tests  4 Uncovered  5 Results"
 }

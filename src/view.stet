@@ -3,6 +3,7 @@ import extra/term_ui as ui
 import extra/tui { Style }
 import ./app { App, Screen }
 import ./forbidden_screen
+import ./results_screen
 import ./tests_screen
 import ./uncovered_screen
 import ./values_screen
@@ -23,6 +24,7 @@ pub fn show(edit app: App) {
       app.screen = :tests
       app.tests.select_row(app.document.plan.rows.size - 1)
     }
+    :results => results_screen.show(edit app.results, app.document)
   }
 
   shared_keys(edit app)

@@ -8,7 +8,7 @@ import ./plan { Plan }
 import ./plan_file
 
 // Some keys are listed more than once, so that runs spend most of their time on the table.
-const single_keys = "123334acdfffprsuU  \r\r\x7f"
+const single_keys = "1233345acdfffprsuU  \r\r\x7f"
 
 const longer_keys: List<Text> = [
   "x\r",
@@ -184,15 +184,15 @@ test "the total is green just when no test could add to it" {
 
 test "at 80 columns, every screen shows the whole total and the screens' names" {
   var driver = Driver.new(helpers.stuck_client())
-  top = driver.press(each("1", "2", "3", "4", "3p", "3\r")).lines()
+  top = driver.press(each("1", "2", "3", "4", "5", "3p", "3r", "3\r")).lines()
   expect top[0].trim() == "0 of 22 pairs covered, 1 impossible"
-  expect top[1].trim() == "1 Values  2 Forbidden  3 Tests  4 Uncovered"
+  expect top[1].trim() == "1 Values  2 Forbidden  3 Tests  4 Uncovered  5 Results"
 }
 
 test "the total stays beside the screens' names when it fits" {
   var driver = Driver.new(client())
   expect driver.press("").lines()[0].words().list().join(" ")
-    == "1 Values 2 Forbidden 3 Tests 4 Uncovered 0 of 15 pairs covered"
+    == "1 Values 2 Forbidden 3 Tests 4 Uncovered 5 Results 0 of 15 pairs covered"
 }
 
 // With A and B in the first two settings, the third has no value left. The next pair is a hard one.
