@@ -2,9 +2,9 @@
 // their results.
 import unicode
 import ./coverage { is_covered }
-import ./fill
+import ./fill { Refusal }
 import ./pairs { Cell, Pair, Row, Value, holds, holds_value, is_allowed }
-import ./rules { Rules, can_be_completed, is_whole_test }
+import ./rules { OutOfSteps, Rules, can_be_completed, is_whole_test }
 
 pub data Setting { name: Text, values: List<Text> }
 
@@ -309,6 +309,27 @@ pub fn Plan.add_row(edit self) {
   @results.push(none)
 }
 
+// The row has the pair's values typed, and no other cell is typed.
+pub spec fn types_just(row: [Cell], pair: Pair) -> Bool {
+  holds(row, pair) and every setting, cell in row {
+    (cell is :typed(_)) == (setting == pair.first.setting or setting == pair.second.setting)
+  }
+}
+
+pub fn Plan.add_row_with(edit self, pair: Pair) {
+  require @has_value(pair.first) and @has_value(pair.second)
+
+  claim identical(@forbidden, old @forbidden) and @settings == old @settings
+  claim @rows.size == old @rows.size + 1 and @results == old @results + [none]
+  claim (old @rows).is_prefix_of(@rows) and types_just(@rows[@rows.size - 1], pair)
+  claim @rows[@rows.size - 1].all(cell => cell is not :filled(_))
+
+  at = @rows.size
+  @add_row()
+  @set_cell(at, pair.first.setting, :typed(pair.first.index))
+  @set_cell(at, pair.second.setting, :typed(pair.second.index))
+}
+
 pub fn Plan.remove_row(edit self, at: Size) {
   require at < @rows.size
 
@@ -399,7 +420,7 @@ pub fn Plan.fill_row(edit self, at: Size) {
 
   // A row is refused only if it can't be completed. One that's filled covers a new pair, if any way
   // to fill it would have.
-  claim if fails fill.Refusal(_) { not can_be_completed(@rows[at], @rules()) }
+  claim if fails Refusal(_) { not can_be_completed(@rows[at], @rules()) }
   claim if succeeds {
     every pair: Pair {
       if not is_covered(old @rows, @rules(), pair)
@@ -414,4 +435,46 @@ pub fn Plan.fill_row(edit self, at: Size) {
   current = @rules()
   wanted = coverage.measure(@rows, current).uncovered(current.values(), @forbidden)
   @rows[at] = fill.complete(@rows[at], current, wanted)
+}
+
+pub type Retest = filled | no_such_test | gave_up
+
+// It's a whole test with this pair, and with no other of the suspects.
+pub spec fn singles_out(row: [Cell], pair: Pair, suspects: Set<Pair>, rules: Rules) -> Bool {
+  is_whole_test(row, rules)
+    and holds(row, pair)
+    and every other in suspects { other == pair or not holds(row, other) }
+}
+
+// Adds a row with the pair, and fills it to a whole test that has no other of the suspects.
+pub fn Plan.add_retest(edit self, pair: Pair, suspects: Set<Pair>) -> Retest {
+  require @has_value(pair.first) and @has_value(pair.second)
+
+  // The new row is last, has the pair typed, and is all that changes.
+  claim identical(@forbidden, old @forbidden) and @settings == old @settings
+  claim @rows.size == old @rows.size + 1 and @results == old @results + [none]
+  claim (old @rows).is_prefix_of(@rows) and types_just(@rows[@rows.size - 1], pair)
+
+  claim if result is :filled {
+    singles_out(@rows[@rows.size - 1], pair, suspects, @rules())
+  } else {
+    @rows[@rows.size - 1].all(cell => cell is not :filled(_))
+  }
+
+  claim if result is :no_such_test {
+    every row: Row { not singles_out(row, pair, suspects, @rules()) }
+  }
+
+  var stricter = @rules()
+  stricter.forbidden.add_all(suspects.filter(other => other != pair))
+  at = @rows.size
+  @add_row_with(pair)
+  @rows[at] = fill.complete(@rows[at], stricter, wanted: Set()) catch e {
+    return match e {
+      Refusal(_) => :no_such_test
+      OutOfSteps(_) => :gave_up
+    }
+  }
+
+  :filled
 }

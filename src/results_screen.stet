@@ -3,8 +3,9 @@ import extra/term_ui as ui
 import extra/tui { Run }
 import ./document { Document }
 import ./findings { Failure }
-import ./notice { problem_style }
-import ./plan { Result }
+import ./notice { Notice, problem_style }
+import ./pairs { Pair }
+import ./plan { Result, Retest }
 import ./report { Report }
 
 // How many lines the other failures may take from the suspect pairs.
@@ -14,11 +15,34 @@ pub type State { selected: Size = 0 }
 
 pub fn State.new() -> State { State {} }
 
-pub fn show(edit state: State, document: Document) {
+// Returns true if the tester has just added a row, which is then the last.
+pub fn show(edit state: State, edit document: Document, edit notice: Notice) -> Bool {
   ui.text(" Tests: {count_tests(document.plan.results)}")
   ui.text(" Pairs: {count_pairs(document.report)}")
   show_suspects(edit state, document)
   show_other_failures(document)
+
+  report = document.report
+  if report.findings.suspects.is_empty() or not ui.is_pressed(:enter, help: "retest it") {
+    return false
+  }
+
+  notice = retest(edit document, report.findings.suspects.key_at(state.selected))
+  true
+}
+
+fn retest(edit document: Document, pair: Pair) -> Notice {
+  before = document.report
+  var outcome = Retest.filled
+  document.change((edit plan) => outcome = plan.add_retest(pair, before.findings.suspects))
+
+  added = "Added row {document.plan.rows.size}"
+  match outcome {
+    :filled => :done("{added}, which has no other suspect pair.")
+    :no_such_test =>
+      :refused("{added}, unfilled: every test with that pair has another suspect pair.")
+    :gave_up => :refused("{added}, unfilled: the search took too long, and gave up.")
+  }
 }
 
 fn count_tests(results: [Result?]) -> Text {

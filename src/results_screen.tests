@@ -1,5 +1,6 @@
 import random
 import ./driver { Driver, down, escape, right, up }
+import ./export
 import ./helpers { client, covered_client, pair, row }
 import ./pairs { Value }
 
@@ -136,4 +137,64 @@ test "a suspect pair is shown to the end, however long its names are" {
   var driver = Driver.new(plan)
   screen = driver.press("5")
   expect ["Pixel", "Telugu", "UPI"].all(name => screen.count(name) == 2)
+}
+
+test "retests narrow a failure down, until no test can tell two pairs apart" {
+  var driver = after_two_tests()
+  screen = driver.press("5\r")
+  expect driver.plan().rows[4] == row("ABa") and screen.contains("│5           [Pixel]")
+  expect screen.contains("Added row 5, which has no other suspect pair.")
+  expect screen.contains("none of its own") and not screen.contains("redundant")
+  expect export.to_csv(driver.plan()).contains("\r\n5,Pixel,Hindi,UPI,0,\r\n")
+  expect results_after(edit driver, "ry")[1] == "Pairs: 5 of 12 passed, 2 suspect"
+
+  expect results_after(edit driver, "3{down}\riphone\r{right}\rhindi\r{right}\rcard\rrn")[1..] == [
+    "Pairs: 5 of 12 passed, 4 suspect",
+    "Language=Hindi + Payment=Card rows 2, 6",
+    "Device=Pixel + Payment=Card row 2",
+    "Device=iPhone + Language=Hindi row 6",
+    "Device=iPhone + Payment=Card row 6",
+  ]
+  expect driver.press("\r").contains("every test with that pair has another suspect pair.")
+  expect driver.plan().rows[6] == row("_BB")
+}
+
+test "Enter does nothing when no pair is suspect" {
+  var driver = Driver.new(covered_client("y"))
+  driver.press("5\r")
+  expect driver.plan() == covered_client("y")
+}
+
+test "a retest singles out the selected pair whenever some test can, in one step" (seed: u64) {
+  var rng = random.new(seed)
+  plan = helpers.random_marked_plan(edit rng)
+  var driver = Driver.new(plan)
+  suspects = driver.app.document.report.findings.suspects.keys()
+  if suspects.is_empty() { return }
+
+  at = rng.below(suspects.size)
+  var typed = pairs.blank_row(plan.settings.size)
+  for value in [suspects[at].first, suspects[at].second] {
+    typed[value.setting] = :typed(value.index)
+  }
+
+  good = helpers.all_completions(typed, plan.rules())
+    .filter(cells => suspects.count(both => pairs.has_pair(cells, both)) == 1)
+  screen = driver.press("5{down.repeat(at)}\r")
+  added = driver.plan().rows[plan.rows.size]
+  expect if good.is_empty() { added == typed } else { good.has(added) }
+  expect screen.contains("has another suspect pair") == good.is_empty()
+  driver.press("u")
+  expect driver.plan() == plan
+}
+
+// The spare value makes other suspect pairs. No test can do without it, but the search can't tell.
+test "a retest says that its search gave up, and leaves just the two values" {
+  set_time_limit(120s)
+  var rules = helpers.pigeonholes(14)
+  rules.sizes[14] += 1
+  plan = helpers.with_rows(helpers.plan_with(rules), [row("ABCDEFGHIJKLMNO")])
+  var driver = Driver.new(helpers.with_results(plan, "n"))
+  expect driver.press("5\r").contains("Added row 2, unfilled: the search took too long")
+  expect driver.plan().rows[1] == row("AB_____________")
 }

@@ -41,11 +41,6 @@ pub fn show(edit state: State, edit document: Document, edit notice: Notice) -> 
     return false
   }
 
-  document.change((edit plan) => {
-    at = plan.rows.size
-    plan.add_row()
-    for value in [pair.first, pair.second] { plan.set_cell(at, value.setting, :typed(value.index)) }
-  })
-
+  document.change((edit plan) => plan.add_row_with(pair))
   true
 }

@@ -16,15 +16,20 @@ pub fn show(edit app: App) {
   })
 
   header(edit app)
+  var has_new_row = false
   match app.screen {
     :values => values_screen.show(edit app.values, edit app.document, edit app.notice)
     :forbidden => forbidden_screen.show(edit app.forbidden, edit app.document, edit app.notice)
     :tests => tests_screen.show(edit app.tests, edit app.document, edit app.notice)
-    :uncovered => if uncovered_screen.show(edit app.uncovered, edit app.document, edit app.notice) {
-      app.screen = :tests
-      app.tests.select_row(app.document.plan.rows.size - 1)
-    }
-    :results => results_screen.show(edit app.results, app.document)
+    :uncovered =>
+      has_new_row = uncovered_screen.show(edit app.uncovered, edit app.document, edit app.notice)
+    :results =>
+      has_new_row = results_screen.show(edit app.results, edit app.document, edit app.notice)
+  }
+
+  if has_new_row {
+    app.screen = :tests
+    app.tests.select_row(app.document.plan.rows.size - 1)
   }
 
   shared_keys(edit app)

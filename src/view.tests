@@ -114,6 +114,7 @@ const edits: List<Text> = [
   "2d",
   "2a{down}\r\r{escape}",
   "4\r",
+  "5\r",
 ]
 
 // The plans are compared as they'd be saved, so even the order of the forbidden pairs counts.
