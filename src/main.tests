@@ -3,6 +3,8 @@ import extra/tui
 import server/scenarios {
   HostProcess, becomes_true, main_host, read_file, start_command, write_file,
 }
+import ./driver { down }
+import ./helpers
 
 const table_path = "acme/table.json"
 const leave_full_screen = "\x1b[?1049l"
@@ -150,7 +152,7 @@ test "e exports the table as it is now" with scenarios {
       "1 test and 1 uncovered pair to acme/export.csv",
     )
     exported = read_file("acme/export.csv") else panic("nothing was exported")
-    expect exported.contains("\r\n1,Pixel,UPI,1,\r\n")
+    expect exported.contains("\r\n1,Pixel,UPI,1,,\r\n")
     expect exported.ends_with("\r\n1,Device,iPhone,Payment,UPI,\r\n")
   })
 }
@@ -162,5 +164,31 @@ test "an export that fails is reported, and keeps the last one" with scenarios {
     main_host().edit_disk(disk => disk.free_bytes = 0)
     press(app, "e", "Not exported")
     expect read_file("acme/export.csv") == "last week's"
+  })
+}
+
+test "results are there at the next start, and once cleared they leave the export" with scenarios {
+  scenarios.run(main, autostart: false, () => {
+    write_file(table_path, plan_file.encode(helpers.covered_client()))
+    first = start()
+    first.type_text("ry{down}rnq")
+    expect first.wait_for_exit(1s) == 0
+
+    app = start()
+    press(app, "5", "Tests: 1 passed, 1 failed, 2 not run")
+    press(app, "", "Pairs: 3 of 12 passed, 3 suspect")
+    press(app, "3rx{down}rxe", "Exported")
+    exported = read_file("acme/export.csv") else panic("nothing was exported")
+    expect exported.count(",3,,\r\n") == 4 and not exported.contains("Pair not passed")
+  })
+}
+
+test "a file with an unknown result is refused with the reason, and left alone" with scenarios {
+  scenarios.run(main, autostart: false, () => {
+    saved = plan_file.encode(helpers.covered_client("yn")).replace("failed", "maybe")
+    write_file(table_path, saved)
+    result = scenarios.run_command("acme")
+    expect result.exit_code == 1 and result.stderr.contains(`row 2's result is "maybe"`)
+    expect read_file(table_path) == saved
   })
 }

@@ -145,7 +145,7 @@ test "retests narrow a failure down, until no test can tell two pairs apart" {
   expect driver.plan().rows[4] == row("ABa") and screen.contains("│5           [Pixel]")
   expect screen.contains("Added row 5, which has no other suspect pair.")
   expect screen.contains("none of its own") and not screen.contains("redundant")
-  expect export.to_csv(driver.plan()).contains("\r\n5,Pixel,Hindi,UPI,0,\r\n")
+  expect export.to_csv(driver.plan()).contains("\r\n5,Pixel,Hindi,UPI,0,,\r\n")
   expect results_after(edit driver, "ry")[1] == "Pairs: 5 of 12 passed, 2 suspect"
 
   expect results_after(edit driver, "3{down}\riphone\r{right}\rhindi\r{right}\rcard\rrn")[1..] == [

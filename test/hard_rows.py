@@ -53,4 +53,4 @@ finally:
     program.wait()
 
 with open("hard/export.csv", encoding="utf-8-sig") as file:
-    assert file.read().count(",0,not checked\n") == 50
+    assert file.read().count(",0,not checked,\n") == 50

@@ -60,8 +60,9 @@ def check(tests, uncovered):
     counts = collections.Counter(pair for pairs in held for pair in pairs)
     assert not forbidden & counts.keys()
     for test, pairs in zip(tests, held):
-        assert int(test[-2]) == sum(counts[pair] == 1 for pair in pairs), test
-        assert (test[-1] == "redundant") == (test[-2] == "0"), test
+        assert int(test[-3]) == sum(counts[pair] == 1 for pair in pairs), test
+        assert (test[-2] == "redundant") == (test[-3] == "0"), test
+        assert test[-1] == "", test
     listed = [((a, x), (b, y)) for _, a, x, b, y, _ in uncovered]
     assert sorted(listed) == sorted(set(every_pair) - forbidden - counts.keys())
 
