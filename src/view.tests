@@ -1,9 +1,9 @@
 // Presses keys at random, and checks the whole interface against a model that works by names.
 import random
 import extra/tui
-import ./driver { Driver, down, escape, left, right, up }
+import ./driver { Driver, down, escape, home, left, right, up }
 import ./helpers { client }
-import ./pairs { Row }
+import ./pairs { Pair, Row }
 import ./plan { Plan }
 import ./plan_file
 
@@ -207,4 +207,57 @@ test "the total says so if more pairs may be impossible" {
   total = total_on(edit driver)
   expect total.text.trim() == "0 of 10286 pairs covered, at least 1 impossible"
   expect total.style.color == :yellow
+}
+
+// A renamed value keeps the first word of its name, and no new value gets one that was used.
+fn identity(plan: Plan, pair: Pair) -> Set<Text> {
+  Set.of([pair.first, pair.second].map(value => "{plan.name_of(value).cut(' ').0}"))
+}
+
+fn random_edit(edit rng: random.Rng, step: Int) -> Text {
+  line = home + down.repeat(rng.below(10))
+  cell = home + down.repeat(rng.below(5)) + [left, right][rng.below(2)]
+  choices: List<Text> = [
+    "1{line}d",
+    "1{line}r again\r{escape}",
+    "1{line}aV{step}\r{escape}",
+    "1sS{step}\rV{step}\r{escape}",
+    "2a{down.repeat(rng.below(4))}\r\r{escape}",
+    "2d",
+    "3{cell} ",
+    "3{cell}\r{down}\r{escape}",
+    "3{cell}\x7f",
+    "3{cell}cf",
+    "3{cell}f",
+    "3{cell}d",
+    "3{cell}rn",
+    "3{cell}rx",
+    "5\r",
+    "u",
+    "uuU",
+  ]
+  choices[rng.below(choices.size)]
+}
+
+test "whatever is edited, a pair has passed only if it was in a test as that passed" (seed: u64) {
+  var rng = random.new(seed)
+  var driver = Driver.new(client(["AaA", "BbB", "aCb"]))
+  var seen_to_pass = List<Set<Text>>()
+  for step in 0..40 {
+    if rng.below(3) == 0 {
+      before = driver.plan()
+      at = rng.below(before.rows.size + 1)
+      if driver.press("3{home}{down.repeat(at)}ry").contains("Marked row") {
+        held = pairs.pairs_among(pairs.values_in(before.rows[at]))
+        seen_to_pass.append(held.map(pair => identity(before, pair)))
+      }
+    } else {
+      driver.press(random_edit(edit rng, step))
+    }
+
+    plan = driver.plan()
+    for pair in driver.app.document.report.findings.passed {
+      expect seen_to_pass.has(identity(plan, pair))
+    }
+  }
 }
