@@ -112,6 +112,10 @@ spec fn lists_the_unpassed_pairs(lines: [List<Text>], plan: Plan) -> Bool {
     and names_no_pair_twice(lines, plan)
 }
 
+spec fn is_listed(pair: Pair, lines: [List<Text>], plan: Plan) -> Bool {
+  any at in 1..lines.size { names_pair(lines[at], pair, plan) }
+}
+
 spec fn names_no_pair_twice(lines: [List<Text>], plan: Plan) -> Bool {
   every pair: Pair {
     every at in 1..lines.size {
@@ -180,6 +184,16 @@ spec fn marks_every_impossible_pair(lines: [List<Text>], plan: Plan) -> Bool {
         }
       }
     })
+}
+
+// The lists leave out no pair that's neither forbidden nor passed, and have none twice.
+pub proof fn unpassed_pairs_are_listed_once(gaps: Table, rest: Table, plan: Plan, pair: Pair) {
+  require lists_the_uncovered_pairs(gaps.lines, plan) and lists_the_unpassed_pairs(rest.lines, plan)
+  require exists_in(plan.settings, pair.first) and exists_in(plan.settings, pair.second)
+  require not plan.forbidden.has(pair) and not is_passed(pair, plan)
+
+  claim is_listed(pair, gaps.lines, plan) != is_listed(pair, rest.lines, plan)
+  claim names_no_pair_twice(gaps.lines, plan) and names_no_pair_twice(rest.lines, plan)
 }
 
 pub fn to_csv(plan: Plan) -> Text {
@@ -317,6 +331,8 @@ fn unpassed_lines(plan: Plan, current: Report) -> List<List<Text>> {
     current.findings.suspects.has(pair) == is_suspect(pair, plan)
   }
 
+  proved require every pair in plan.forbidden { not is_covered(plan.rows, plan.rules(), pair) }
+
   claim lists_the_unpassed_pairs(result, plan)
   claim every line in result { line.size > 0 }
 
@@ -325,6 +341,8 @@ fn unpassed_lines(plan: Plan, current: Report) -> List<List<Text>> {
       and not current.uncovered.has(pair)
       and not current.findings.passed.has(pair)
   }))
+
+  prove every pair: Pair { unpassed.has(pair) == is_unpassed(pair, plan) }
 
   var lines: List<List<Text>> = [pair_heading("Pair not passed", "Note")]
   for pair in unpassed {

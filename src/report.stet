@@ -59,6 +59,8 @@ pub fn Report.of(plan: Plan) -> Report {
     }
   }
 
+  claim every pair in plan.forbidden { not is_covered(plan.rows, plan.rules(), pair) }
+
   // Deleting a row that's called redundant leaves the same pairs covered.
   claim every at, row in result.rows {
     if row.status is :redundant {
@@ -205,7 +207,7 @@ pub proof fn summary_is_exact(plan: Plan, covered: Set<Pair>, allowed: Set<Pair>
 pub proof fn finished_leaves_nothing(plan: Plan, pair: Pair) {
   require is_allowed_pair(pair, plan.rules()) and can_be_tested(pair, plan.rules())
 
-  claim if Report.of(plan).is_finished() {
+  claim if Report.of(plan) returns report and report.is_finished() {
     any row in plan.rows { holds(row, pair) and can_be_completed(row, plan.rules()) }
   }
 }
@@ -214,7 +216,7 @@ pub proof fn finished_leaves_nothing(plan: Plan, pair: Pair) {
 pub proof fn full_count_leaves_nothing(plan: Plan, pair: Pair) {
   require is_allowed_pair(pair, plan.rules()) and not is_covered(plan.rows, plan.rules(), pair)
 
-  claim Report.of(plan).covered_count < Report.of(plan).pair_count()
+  claim if Report.of(plan) returns report { report.covered_count < report.pair_count() }
 }
 
 fn status_of(plan: Plan, at: Size, measured: Coverage, found: Findings) -> Status {
