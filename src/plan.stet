@@ -397,9 +397,7 @@ pub fn Plan.clear_filled_cells(edit self, at: Size) {
     @rows[at][setting] == if cell is :typed(_) { cell } else { :blank }
   }
 
-  for edit cell in @rows[at] {
-    if cell is :filled(_) { cell = :blank }
-  }
+  @rows[at] = @rows[at].map(cell => if cell is :filled(_) { :blank } else { cell })
 }
 
 pub fn Plan.fill_row(edit self, at: Size) {

@@ -160,6 +160,7 @@ pub fn Report.of(plan: Plan) -> Report {
     own_pairs: measured.only_in[at],
   })
 
+  proof runnable_rows_can_be_completed(plan, measured.verdicts)
   proof covered_pairs_can_be_run(plan, measured.verdicts)
   proof counts_are_exact(plan, measured.covered, uncovered)
   Report {

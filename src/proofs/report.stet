@@ -1,6 +1,15 @@
 // Why the report's counts are right, and its covered pairs can be run.
 part of report
 
+proof fn runnable_rows_can_be_completed(plan: Plan, verdicts: [Verdict]) {
+  require verdicts.size == plan.rows.size
+  require every at, row in plan.rows { is_fair_verdict(verdicts[at], row, plan.rules()) }
+
+  claim every at, row in plan.rows {
+    if verdicts[at] is :runnable { can_be_completed(row, plan.rules()) }
+  }
+}
+
 proof fn covered_pairs_can_be_run(plan: Plan, verdicts: [Verdict]) {
   require verdicts.size == plan.rows.size
   require every at, row in plan.rows { verdicts[at] == Verdict.of(row, plan.rules()) }
