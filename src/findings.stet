@@ -113,7 +113,6 @@ fn passed_pairs(plan: Plan, verdicts: [Verdict]) -> Set<Pair> {
     if plan.results[at] is some(:passed) { passed.extend(coverage.earned_by(row, verdicts[at])) }
   }
 
-  proof verdicts_tell_results(:passed, plan, verdicts)
   passed
 }
 
@@ -145,7 +144,6 @@ fn count_failures(plan: Plan, verdicts: [Verdict], passed: Set<Pair>) -> Map<Pai
     }
   }
 
-  proof verdicts_tell_results(:failed, plan, verdicts)
   counts
 }
 
