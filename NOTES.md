@@ -21,7 +21,7 @@ None.
 15. A whole test always earns coverage, and is never "not checked".
 16. A pair counts as passed only if some test held both of its values when I marked it passed, whatever I've edited since. A renamed value is still the same value.
 17. Once any row has a result, each pair that's neither forbidden nor passed is in the export's lists exactly once.
-18. A row with a result is a record. Only deleting a setting or a value changes its cells, and it keeps its result until I change that or delete the row.
+18. A row with a result is a record. Only a change to the settings or their values changes its cells, and it keeps its result until I change that or delete the row.
 19. Results don't change what's covered, a row's own pairs, what `f` chooses or the total at the top.
 20. No failure drops out of sight: the Results screen names every failed row, beside a suspect pair or by itself.
 21. A retest that's filled is a whole test, and holds no other suspect pair.
@@ -40,7 +40,7 @@ None.
 - Deleting a value blanks its cells and drops its forbidden pairs. Deleting a setting drops its column and its forbidden pairs.
 - Forbidding a pair changes no row. Rows that have it, or can no longer be completed, just stop earning coverage.
 - Only a whole test can be marked, even if the row already has that result. A refusal closes the view too. Giving a row the result that it has is no step for undo.
-- The table has a Result column only while some row has a result.
+- The table has a Result column only while some row has a result. If every setting is deleted, the rows keep their results, and are shown again once there's a setting.
 - A saved row's `"result"` is `"passed"` or `"failed"`, or is left out. Anything else, even `null`, makes the file unreadable. A saved row needn't be whole to have one.
 - A failed row that earns no coverage is named for that, whatever pairs it holds, and isn't listed beside any of them.
 - A retest avoids only forbidden and suspect pairs, so it may hold pairs that haven't been run. It aims at no new coverage. Each Enter adds a row, even if that pair already has a retest.
