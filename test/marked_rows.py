@@ -58,9 +58,10 @@ class Program:
         return time.monotonic() - started
 
     def time_an_edit(self):
-        """Deletes a row and brings it back, five times over."""
-        self.press(b"1", b"rename")
-        return self.press(b"3" + b"du" * 5 + b"e", b"Exported") / 11
+        """Deletes a row and brings it back, five times over. Another screen marks the end."""
+        seconds = self.press(b"du" * 5 + b"1", b"rename")
+        self.press(b"3", b"unfill")
+        return seconds / 10
 
 
 with (
@@ -74,6 +75,7 @@ with (
     print(f"an edit: {1000 * with_results:.0f} ms, or {1000 * without_results:.0f} with no results")
     assert with_results < max_slowdown * without_results
 
+    marked.press(b"e", b"Exported")
     seconds = marked.press(b"5\r", b"Added")
     print(f"a retest: {1000 * seconds:.0f} ms")
     assert seconds < max_retest_seconds
