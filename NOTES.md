@@ -1,7 +1,7 @@
 # Notes
 
 ## Open questions
-None.
+- What should replacing a value do to a row that has a result? The ticket gives the chosen value to every cell that had the old one. But a test that passed on Pixel 7 would then count as passed on Pixel 8, against rule 16, and one that failed would blame Pixel 8 and be no record, against rule 18. So for now such a row keeps its result and its cell becomes blank, as when the value is deleted, and the notice says so. To move it too, clear its result first. Would you rather have `m` refused, or have it clear those results?
 
 ## Rules that must always hold
 1. A row with a forbidden pair earns no coverage, not even for its other pairs.
@@ -21,10 +21,12 @@ None.
 15. A whole test always earns coverage, and is never "not checked".
 16. A pair counts as passed only if some test held both of its values when I marked it passed, whatever I've edited since. A renamed value is still the same value.
 17. Once any row has a result, each pair that's neither forbidden nor passed is in the export's lists exactly once.
-18. A row with a result is a record. Only a change to the settings or their values changes its cells, and it keeps its result until I change that or delete the row.
+18. A row with a result is a record. Only a change to the settings or their values changes its cells, it never gains a value that it wasn't run with, and it keeps its result until I change that or delete the row.
 19. Results don't change what's covered, a row's own pairs, what `f` chooses or the total at the top.
 20. No failure drops out of sight: the Results screen names every failed row, beside a suspect pair or by itself.
 21. A retest that's filled is a whole test, and holds no other suspect pair.
+22. Replacing a value changes no cell that didn't have it, and adds, removes or moves no row.
+23. One undo takes back the whole replacement.
 
 ## Other rules
 - Names are trimmed, can't be blank or have control characters, and can't differ only in case from another setting, or from another value of the same setting. They may have characters that can't be seen, such as a zero-width space.
@@ -38,6 +40,9 @@ None.
 - A row isn't called redundant if it has a result or holds a suspect pair.
 - Otherwise two equal rows are both redundant, and deleting one makes the other needed. So delete one at a time.
 - Deleting a value blanks its cells and drops its forbidden pairs. Deleting a setting drops its column and its forbidden pairs.
+- Replacing a value deletes it, but first gives the chosen value to its cells in the rows that have no result. They stay typed or filled, even if that makes a forbidden pair. The chosen value gains no forbidden pair.
+- A replacement's notice counts the rows that got the chosen value, and how many of those have any forbidden pair, even one that they had before. Rows with a result that were left with a blank are counted apart.
+- `m` is refused if the setting has no other value. On a setting's name it does nothing, though it's still in the help line.
 - Forbidding a pair changes no row. Rows that have it, or can no longer be completed, just stop earning coverage.
 - Only a whole test can be marked, even if the row already has that result. A refusal closes the view too. Giving a row the result that it has is no step for undo.
 - The table has a Result column only while some row has a result. If every setting is deleted, the rows keep their results, and are shown again once there's a setting.
