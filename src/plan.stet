@@ -268,6 +268,25 @@ pub fn Plan.remove_value(edit self, removed: Value) {
   })
 }
 
+// Gives the retired value's cells to another value of its setting, and then deletes it. A row with
+// a result wasn't run with the successor, so its cell becomes blank instead.
+pub fn Plan.replace_value(edit self, retired: Value, successor: Value) {
+  require @has_value(retired) and @has_value(successor)
+  require successor.setting == retired.setting and successor != retired
+
+  for at, edit row in @rows {
+    if @results[at] is not none { continue }
+    edit cell = row[retired.setting]
+    cell = match cell {
+      :typed(index) if index == retired.index => :typed(successor.index)
+      :filled(index) if index == retired.index => :filled(successor.index)
+      else => cell
+    }
+  }
+
+  @remove_value(retired)
+}
+
 // Returns an item's new position in a list, or none if it's the one that was removed.
 fn after_removal(position: Size, removed: Size) -> Size? {
   if position == removed { none } else if position > removed { position - 1 } else { position }

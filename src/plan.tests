@@ -111,6 +111,45 @@ test "deleting values and settings in any order leaves the rest meaning what it 
   }
 }
 
+test "a replaced value's cells stay typed or filled, and its forbidden pairs go" {
+  var plan = busy_plan()
+  plan.replace_value(Value { setting: 1, index: 1 }, Value { setting: 1, index: 2 })
+  expect plan.settings[1].values == ["Telugu", "Urdu"]
+  expect plan.rows == [row("AAA"), row("bBb"), row("_bB"), row("Ab_")]
+  expect plan.forbidden == helpers.pair_set(["B_A", "_BB", "_AA"])
+}
+
+test "a row with a result loses a replaced value, and doesn't get the successor" {
+  var plan = helpers.covered_client(each("y", "n"))
+  results = copy plan.results
+  plan.replace_value(Value { setting: 0, index: 0 }, Value { setting: 0, index: 1 })
+  expect plan.rows == [row("_AA"), row("ABB"), row("AAB"), row("ABA")]
+  expect plan.results == results
+}
+
+test "any replacement matches one that's made by name" (seed: u64) {
+  var rng = random.new(seed)
+  var before = helpers.random_marked_plan(edit rng)
+  for value in before.rules().values() { before.rename_value(value, before.label(value)) }
+
+  for retired in before.rules().values() {
+    for successor in before.rules().values_of(retired.setting) {
+      if successor == retired { continue }
+      (gone, chosen) = ("{before.name_of(retired)}", "{before.name_of(successor)}")
+      var expected = by_name(before, [gone])
+      for at, names in by_name(before, []).0 {
+        if before.results[at] is none {
+          expected.0[at] = names.map(name => name.replace(gone, chosen))
+        }
+      }
+
+      var plan = copy before
+      plan.replace_value(retired, successor)
+      expect by_name(plan, []) == expected and plan.results == before.results
+    }
+  }
+}
+
 test "only a whole test can be marked, and any result can be cleared" {
   var plan = client(["AAa", "AA_", "BAA"])
   given = each(Result.all)
