@@ -97,6 +97,15 @@ pub fn covered_client(results: Str = "") -> Plan {
   with_results(written_plan(settings, [], ["AAA", "ABB", "BAB", "BBA"]), results)
 }
 
+// A client that's retiring Pixel 7, which rows 1 and 2 have. Results are written as above.
+pub fn retiring_client(results: Str = "") -> Plan {
+  settings = ["Device Pixel7 Pixel8 iPhone", "Language Telugu Hindi", "Payment UPI Card"]
+  var made = written_plan(settings, ["A_B", "C_A"], ["AAA", "aBA", "BAB", "CBB"])
+  made.rename_value(Value { setting: 0, index: 0 }, "Pixel 7")
+  made.rename_value(Value { setting: 0, index: 1 }, "Pixel 8")
+  with_results(made, results)
+}
+
 // A row needn't be whole, since later edits can leave any row with a result.
 pub fn with_results(take made: Plan, results: Str) -> Plan {
   for at, letter in results.bytes {

@@ -183,6 +183,23 @@ test "results are there at the next start, and once cleared they leave the expor
   })
 }
 
+test "a replacement is there at the next start" with scenarios {
+  scenarios.run(main, autostart: false, () => {
+    write_file(table_path, plan_file.encode(helpers.retiring_client()))
+    first = start()
+    press(first, "1{down}", "m replace")
+    expect screen(first).contains("e export")
+    press(first, "m\r", "Replaced Pixel 7 with Pixel 8 in 2 rows.")
+    press(first, "3", "~Pixel 8")
+    table = screen(first)
+    first.type_text("q")
+    expect first.wait_for_exit(1s) == 0
+
+    app = start()
+    expect screen(app) == table and table.contains("10 of 11 pairs covered")
+  })
+}
+
 test "a file with an unknown result is refused with the reason, and left alone" with scenarios {
   scenarios.run(main, autostart: false, () => {
     saved = plan_file.encode(helpers.covered_client("yn")).replace("failed", "maybe")

@@ -4,6 +4,7 @@ import extra/tui { Style }
 import ./document { Document }
 import ./notice { Notice, problem_style }
 import ./pairs { Value }
+import ./picker { Choice, Picker }
 import ./plan { Plan }
 
 // A line of the list.
@@ -12,7 +13,10 @@ type Entry = setting(Size) | value(Value)
 type Question = new_setting | new_value(setting: Size) | new_name(Entry)
 type Prompt { question: Question, typed: Text = "", problem: Text = "" }
 
-pub type State { selected: Size = 0, prompt: Prompt? = none }
+// A value whose successor is being chosen.
+type Replacing { retired: Value, picker: Picker = Picker {} }
+
+pub type State { selected: Size = 0, prompt: Prompt? = none, replacing: Replacing? = none }
 
 pub fn State.new() -> State { State {} }
 
@@ -66,6 +70,7 @@ pub fn show(edit state: State, edit document: Document, edit notice: Notice) {
   }
 
   show_prompt(edit state, edit document)
+  show_successors(edit state, edit document, edit notice)
 }
 
 fn entry_keys(entry: Entry, edit state: State, edit document: Document, edit notice: Notice) {
@@ -86,6 +91,55 @@ fn entry_keys(entry: Entry, edit state: State, edit document: Document, edit not
 
     notice = :done("Deleted {name}, with its cells and forbidden pairs. Press u to undo.")
   }
+
+  if ui.is_pressed(:char('m'), help: "replace") and entry is :value(retired) {
+    setting = document.plan.settings[retired.setting]
+    if setting.values.size == 1 {
+      notice = :refused("Not replaced: {setting.name} has no other value.")
+    } else {
+      state.replacing = Replacing { retired }
+    }
+  }
+}
+
+fn show_successors(edit state: State, edit document: Document, edit notice: Notice) {
+  var replacing = state.replacing else return
+  retired = replacing.retired
+  others = document.plan.rules().values_of(retired.setting).filter(value => value != retired)
+  choices = others.map(value => Choice { name: document.plan.name_of(value) })
+  outcome = replacing.picker.show("Replace {document.plan.name_of(retired)} with", choices)
+  state.replacing = if outcome is :open { replacing } else { none }
+  if outcome is :chosen(at) {
+    before = document.plan
+    document.change((edit plan) => plan.replace_value(retired, others[at]))
+    notice = :done(describe_replacement(before.value, document.plan.value, retired, others[at]))
+  }
+}
+
+// Both values are given by their positions in `before`.
+fn describe_replacement(before: Plan, after: Plan, retired: Value, successor: Value) -> Text {
+  var replaced = 0, forbidden = 0, blanked = 0
+  for at, row in after.rows {
+    if pairs.value_at(before.rows[at], retired.setting) != retired { continue }
+    if row[retired.setting] is :blank {
+      blanked += 1
+    } else {
+      replaced += 1
+      if pairs.has_any_pair(row, after.forbidden) { forbidden += 1 }
+    }
+  }
+
+  names = "{before.name_of(retired)} with {before.name_of(successor)}"
+  var message = "Replaced {names} in {replaced.with_noun("row", "rows")}."
+  if forbidden > 0 {
+    message.add(" {forbidden.with_noun("of them has", "of them have")} a forbidden pair.")
+  }
+
+  if blanked > 0 {
+    message.add(" {blanked.with_noun("row has", "rows have")} a result, and got a blank instead.")
+  }
+
+  message
 }
 
 fn show_prompt(edit state: State, edit document: Document) {
