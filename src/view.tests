@@ -8,7 +8,7 @@ import ./plan { Plan }
 import ./plan_file
 
 // Some keys are listed more than once, so that runs spend most of their time on the table.
-const single_keys = "1233345acdfffprsuU  \r\r\x7f"
+const single_keys = "1233345acdfffmprsuU  \r\r\x7f"
 
 const longer_keys: List<Text> = [
   "x\r",
@@ -22,6 +22,7 @@ const longer_keys: List<Text> = [
   right,
   "ry",
   "rn",
+  "1{down}m",
 ]
 
 fn pairs_in(plan: Plan, row: Row) -> List<Text> {
@@ -108,6 +109,7 @@ const edits: List<Text> = [
   "3{up}rn",
   "3rx",
   "1{down}d",
+  "1{down}m\r",
   "1{up}r2\r{escape}",
   "1sNetwork\r{escape}",
   "1a5G\r{escape}",
@@ -219,6 +221,7 @@ fn random_edit(edit rng: random.Rng, step: Int) -> Text {
   cell = home + down.repeat(rng.below(5)) + [left, right][rng.below(2)]
   choices: List<Text> = [
     "1{line}d",
+    "1{line}m{down.repeat(rng.below(2))}\r",
     "1{line}r again\r{escape}",
     "1{line}aV{step}\r{escape}",
     "1sS{step}\rV{step}\r{escape}",
