@@ -274,6 +274,49 @@ pub fn Plan.replace_value(edit self, retired: Value, successor: Value) {
   require @has_value(retired) and @has_value(successor)
   require successor.setting == retired.setting and successor != retired
 
+  // Only the retired value's name goes.
+  claim @settings.size == old @settings.size
+  claim every at, was in old @settings {
+    @settings[at].name == was.name
+      and @settings[at].values
+        == if at == retired.setting { was.values.without(retired.index) } else { was.values }
+  }
+
+  // Its cells show the successor's name, and every other cell shows the name that it did. Each is
+  // in the same row, and is still typed or still filled.
+  claim @rows.size == old @rows.size and @results == old @results
+  claim every at, row in old @rows {
+    every setting, was in row {
+      now = @rows[at][setting]
+      had_it = setting == retired.setting and holds_value(row, retired)
+      if was is :blank or (had_it and @results[at] is not none) {
+        now is :blank
+      } else {
+        meant = if had_it { Cell.typed(successor.index) } else { was }
+        (now is :typed(_)) == (was is :typed(_))
+          and name_in(now, @settings[setting]) == name_in(meant, (old @settings)[setting])
+      }
+    }
+  }
+
+  // No test is said to have passed or failed with a value that it didn't have.
+  claim every at, given in @results {
+    every value: Value {
+      if given is not none and holds_value(@rows[at], value) {
+        name_in(@rows[at][value.setting], @settings[value.setting])
+          == name_in((old @rows)[at][value.setting], (old @settings)[value.setting])
+      }
+    }
+  }
+
+  // Two values that are left are forbidden together just if they were before.
+  claim every now: Pair {
+    @forbidden.has(now) == any was in old @forbidden {
+      outlives_value(was.first, now.first, retired)
+        and outlives_value(was.second, now.second, retired)
+    }
+  }
+
   for at, edit row in @rows {
     if @results[at] is not none { continue }
     edit cell = row[retired.setting]
