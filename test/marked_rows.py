@@ -20,6 +20,7 @@ import time
 # allows for a slow or busy machine.
 max_slowdown = 3
 max_retest_seconds = 4
+max_replace_seconds = 2
 
 rng = random.Random(1)
 names = [f"S{n}" for n in range(30)]
@@ -79,6 +80,13 @@ with (
     seconds = marked.press(b"5\r", b"Added")
     print(f"a retest: {1000 * seconds:.0f} ms")
     assert seconds < max_retest_seconds
+
+    # A replacement is one edit, however many rows it changes.
+    for name, program in ("plain", plain), ("marked", marked):
+        program.press(b"1\x1b[Bm", b"closes")
+        seconds = program.press(b"\r", b"Replaced")
+        print(f"a replacement in {name} rows: {1000 * seconds:.0f} ms")
+        assert seconds < max_replace_seconds
 
 with open("marked/export.csv", encoding="utf-8-sig", newline="") as file:
     tests, uncovered, unpassed = [
