@@ -99,11 +99,20 @@ pub fn covered_client(results: Str = "") -> Plan {
 
 // A client that's retiring Pixel 7, which rows 1 and 2 have. Results are written as above.
 pub fn retiring_client(results: Str = "") -> Plan {
+  with_results(two_pixels(["A_B", "C_A"], ["AAA", "aBA", "BAB", "CBB"]), results)
+}
+
+// A client with two rows for Pixel 7 and then one for iPhone. Results are written as above.
+pub fn tested_client(results: Str = "yn") -> Plan {
+  with_results(two_pixels([], ["AAA", "ABA", "CBB"]), results)
+}
+
+fn two_pixels(forbidden: [Str], rows: [Str]) -> Plan {
   settings = ["Device Pixel7 Pixel8 iPhone", "Language Telugu Hindi", "Payment UPI Card"]
-  var made = written_plan(settings, ["A_B", "C_A"], ["AAA", "aBA", "BAB", "CBB"])
+  var made = written_plan(settings, forbidden, rows)
   made.rename_value(Value { setting: 0, index: 0 }, "Pixel 7")
   made.rename_value(Value { setting: 0, index: 1 }, "Pixel 8")
-  with_results(made, results)
+  made
 }
 
 // A row needn't be whole, since later edits can leave any row with a result.

@@ -3,8 +3,9 @@ import extra/tui
 import server/scenarios {
   HostProcess, becomes_true, main_host, read_file, start_command, write_file,
 }
-import ./driver { down }
-import ./helpers
+import ./driver { down, escape, up }
+import ./helpers { tested_client }
+import ./plan { Plan }
 
 const table_path = "acme/table.json"
 const leave_full_screen = "\x1b[?1049l"
@@ -207,5 +208,55 @@ test "a file with an unknown result is refused with the reason, and left alone" 
     result = scenarios.run_command("acme")
     expect result.exit_code == 1 and result.stderr.contains(`row 2's result is "maybe"`)
     expect read_file(table_path) == saved
+  })
+}
+
+fn start_with(plan: Plan) -> HostProcess {
+  write_file(table_path, plan_file.encode(plan))
+  start()
+}
+
+fn saved_plan() -> Plan {
+  plan_file.decode(read_file(table_path) else panic("there's no table"))
+}
+
+// Types the keys, and returns the screen once they can't be part of a longer key.
+fn settle(app: HostProcess, keys: Str) -> ignorable Text {
+  app.type_text(keys)
+  _ = tasks.sleep(100ms)
+  screen(app)
+}
+
+const alt_backspace = "\x1b\x7f"
+const alt_d = "\x1bd"
+
+test "Alt-Backspace leaves the box for a new value open" with scenarios {
+  scenarios.run(main, autostart: false, () => {
+    app = start_with(tested_client())
+    expect settle(app, "1aRemdi{alt_backspace}").contains("New value of Device")
+    press(app, "\x7f".repeat(5) + "Redmi\r\r", " 8 of 20 pairs covered")
+    app.type_text("q")
+    expect app.wait_for_exit(1s) == 0 and read_file("acme/export.csv") is none
+    expect saved_plan().settings[0].values == ["Pixel 7", "Pixel 8", "iPhone", "Redmi"]
+    expect saved_plan().rows == tested_client().rows
+  })
+}
+
+test "Alt-Backspace and Alt-D change no row and close nothing, but Esc closes" with scenarios {
+  scenarios.run(main, autostart: false, () => {
+    app = start_with(tested_client())
+    on_row_3 = settle(app, "{down}{down}")
+    expect on_row_3.contains("[iPhone]") and on_row_3.contains(" 8 of 16 pairs covered")
+    expect settle(app, "\rpix{alt_backspace}").contains("Device for row 3")
+    expect settle(app, escape) == on_row_3
+    expect settle(app, alt_d) == on_row_3
+
+    expect settle(app, "1r{alt_d}").contains("Rename Device")
+    expect not settle(app, escape).contains("Rename Device")
+    expect settle(app, "3{up}{up}r{alt_d}").contains("Row 1, passed")
+    expect not settle(app, escape).contains("Row 1, passed")
+
+    press(app, "u", "Nothing to undo.")
+    expect saved_plan() == tested_client()
   })
 }
