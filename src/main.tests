@@ -3,7 +3,7 @@ import extra/tui
 import server/scenarios {
   HostProcess, becomes_true, main_host, read_file, start_command, write_file,
 }
-import ./driver { down, escape, up }
+import ./driver { down, escape, home, up }
 import ./helpers { tested_client }
 import ./plan { Plan }
 
@@ -259,4 +259,50 @@ test "Alt-Backspace and Alt-D change no row and close nothing, but Esc closes" w
     press(app, "u", "Nothing to undo.")
     expect saved_plan() == tested_client()
   })
+}
+
+// All the ways in which terminals send a key with Alt.
+fn alt_keys() -> List<Text> {
+  characters = List.filled_by(128, code => "{Char(u8(code))}") + ["é", "త"]
+  sequences: List<Text> = ["A", "B", "C", "D", "F", "H", "2~", "3~", "5~", "6~"]
+  characters.map(character => escape + character)
+    + sequences.map(end => "{escape}{escape}[{end}")
+    + sequences.map(end => {
+      if end.size == 1 { "{escape}[1;3{end}" } else { "{escape}[{end[..1]};3~" }
+    })
+}
+
+// Presses each key with Alt in the place that `keys` lead to, and checks the screens before and
+// after it. Each time, a plain Esc has to lead back out.
+fn try_alt_keys(keys: Str, check: fn(Str, Str)) {
+  app = start_with(helpers.retiring_client("_n"))
+  for key in alt_keys() {
+    before = settle(app, keys)
+    check(before, settle(app, key))
+    expect not settle(app, escape).contains("close")
+  }
+
+  press(app, "U", "Nothing to redo.")
+  press(app, "u", "Nothing to undo.")
+  expect read_file("acme/export.csv") is none
+}
+
+test "a key with Alt leaves a box that's typed in open, and the table alone" with scenarios {
+  keys = each("1sx", "1ax", "1rx", "1{home}{down}mi", "2ai", "2a\ri", "3\ri")
+  scenarios.run(main, autostart: false, () => try_alt_keys(keys, (before, after) => {
+    expect title_of_box(after) == title_of_box(before)
+  }))
+}
+
+fn title_of_box(shown: Str) -> Text {
+  line = shown.lines().first_where(line => line.starts_with("│") and line.contains("╭"))
+    else panic("no box is open")
+  line.split_text("╭").list()[1].cut_text("─").0
+}
+
+test "anywhere else, a key with Alt does nothing" with scenarios {
+  keys = each("1{home}{down}", "2", "3", "3{home}{down}r", "3p", "4{home}{down}", "5")
+  scenarios.run(main, autostart: false, () => try_alt_keys(keys, (before, after) => {
+    expect after == before
+  }))
 }
