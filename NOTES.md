@@ -27,6 +27,7 @@
 21. A retest that's filled is a whole test, and holds no other suspect pair.
 22. Replacing a value changes no cell that didn't have it, and adds, removes or moves no row.
 23. One undo takes back the whole replacement.
+24. A key pressed with Alt never changes the table or closes a box.
 
 ## Other rules
 - Names are trimmed, can't be blank or have control characters, and can't differ only in case from another setting, or from another value of the same setting. They may have characters that can't be seen, such as a zero-width space.

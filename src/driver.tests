@@ -20,7 +20,7 @@ pub fn Driver.new(take plan: Plan, size: (Int, Int) = (80, 24)) -> Driver {
 
 // Returns the text on the screen after these keys.
 pub fn Driver.press(edit self, keys: Str) -> ignorable Text {
-  @session.send_keys(keys, uses_alt: false)
+  @session.send_keys(keys)
   @frame().text()
 }
 

@@ -11,6 +11,7 @@ import extra/term_ui as ui
 import ./app { App }
 import ./document { Document }
 import ./folder { Saver }
+import ./keyboard
 import ./notice { Notice, problem_style }
 import ./plan_file
 import ./view
@@ -70,17 +71,17 @@ fn export(path: Path, document: Document) -> Notice {
 
 // Takes over the terminal, runs the view until it ends, and then puts the terminal back.
 fn run_on_screen(path: Path, edit state: State) -> ui.Ending {
-  // No key needs Alt, so Esc and a quick second key are two keys.
-  options = ui.Options { uses_alt: false }
-  (ending, received) = terminal.full_screen(time_to_stop, screen => with ScreenIo = screen.io() {
-    ui.run(edit state, options, (edit draft, edit provider) => with ui.View = edit provider {
-      view.show(edit draft.app)
-      if ui.is_pressed(:char('e'), help: "export") {
-        draft.app.notice = export(path, draft.app.document)
-      }
+  (ending, received) = terminal.full_screen(time_to_stop, screen => {
+    with ScreenIo = screen.io(), ScreenIo = keyboard.WithAltEscape {} {
+      ui.run(edit state, (edit draft, edit provider) => with ui.View = edit provider {
+        view.show(edit draft.app)
+        if ui.is_pressed(:char('e'), help: "export") {
+          draft.app.notice = export(path, draft.app.document)
+        }
 
-      autosave(edit draft)
-    })
+        autosave(edit draft)
+      })
+    }
   }) catch e {
     fail Failure { message: "can't use the terminal: {e}" }
   }

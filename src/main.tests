@@ -275,19 +275,21 @@ fn alt_keys() -> List<Text> {
 // Presses each key with Alt in the place that `keys` lead to, and checks the screens before and
 // after it. Each time, a plain Esc has to lead back out.
 fn try_alt_keys(keys: Str, check: fn(Str, Str)) {
-  app = start_with(helpers.retiring_client("_n"))
+  write_file(table_path, plan_file.encode(helpers.retiring_client("_n")))
   for key in alt_keys() {
+    app = start_command("acme", has_terminal: true)
     before = settle(app, keys)
+    expect before.contains("pairs covered")
     check(before, settle(app, key))
     expect not settle(app, escape).contains("close")
+    expect settle(app, "u").contains("Nothing to undo.")
+    app.type_text("q")
+    expect app.wait_for_exit(1s) == 0 and read_file("acme/export.csv") is none
   }
-
-  press(app, "U", "Nothing to redo.")
-  press(app, "u", "Nothing to undo.")
-  expect read_file("acme/export.csv") is none
 }
 
 test "a key with Alt leaves a box that's typed in open, and the table alone" with scenarios {
+  set_time_limit(120s)
   keys = each("1sx", "1ax", "1rx", "1{home}{down}mi", "2ai", "2a\ri", "3\ri")
   scenarios.run(main, autostart: false, () => try_alt_keys(keys, (before, after) => {
     expect title_of_box(after) == title_of_box(before)
@@ -301,6 +303,7 @@ fn title_of_box(shown: Str) -> Text {
 }
 
 test "anywhere else, a key with Alt does nothing" with scenarios {
+  set_time_limit(120s)
   keys = each("1{home}{down}", "2", "3", "3{home}{down}r", "3p", "4{home}{down}", "5")
   scenarios.run(main, autostart: false, () => try_alt_keys(keys, (before, after) => {
     expect after == before

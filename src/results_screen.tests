@@ -6,7 +6,8 @@ import ./pairs { Value }
 
 // Presses the keys and then 5. Returns the two lines of counts, and what's in the panels.
 fn results_after(edit driver: Driver, keys: Str) -> List<Text> {
-  driver.press(keys + "5")
+  driver.press(keys)
+  driver.press("5")
     .lines()
     .filter(line => ["│", " Tests: ", " Pairs: "].any(start => line.starts_with(start)))
     .map(line => line.replace("│", " ").words().list().join(" "))

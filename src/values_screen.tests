@@ -5,7 +5,8 @@ test "settings and values are typed one after another" {
   var driver = Driver.new(Plan.new())
   expect driver.press("").contains("Press s to add a setting")
   expect driver.press("sDevice\rPixel\r").contains("New value of Device")
-  driver.press("iPhone\r\rsLanguage\rTelugu\rHindi\r{escape}aUrdu\r\rsPayment\rUPI\rCard\r\r")
+  driver.press("iPhone\r\rsLanguage\rTelugu\rHindi\r{escape}")
+  driver.press("aUrdu\r\rsPayment\rUPI\rCard\r\r")
   expect driver.plan() == client(forbidden: [])
 }
 

@@ -1,0 +1,26 @@
+// term_ui reads Esc and a key that come together as Alt with that key, except that it reads Alt-Esc
+// as two presses of Esc, which would close a box.
+import screen_io { ScreenIo }
+
+// Wraps the terminal, and respells Alt-Esc in a way that term_ui knows.
+pub data WithAltEscape {}
+
+pub WithAltEscape is ScreenIo {
+  forward size, palette, is_full_screen, hold, release, draw, write, wait_for_resize, suspend
+
+  fn read(self, max_bytes: Size) -> ScreenIo.read {
+    match ScreenIo.read(max_bytes) {
+      :bytes(bytes) => :bytes(respell(bytes))
+      :closed => :closed
+      :timed_out => :timed_out
+      :canceled => :canceled
+      :malformed => :malformed
+    }
+  }
+}
+
+// Some terminals begin Alt with an arrow by two Escs as well, so nothing may follow them.
+fn respell(take bytes: List<u8>) -> List<u8> {
+  earlier = bytes.strip_suffix("\x1b\x1b") else return bytes
+  concat([earlier, "\x1b[27;3u"])
+}
