@@ -3,7 +3,7 @@ import extra/tui
 import server/scenarios {
   HostProcess, becomes_true, main_host, read_file, start_command, write_file,
 }
-import ./driver { down, escape, home, up }
+import ./driver { down, escape, home, right, up }
 import ./helpers { tested_client }
 import ./plan { Plan }
 
@@ -308,4 +308,86 @@ test "anywhere else, a key with Alt does nothing" with scenarios {
   scenarios.run(main, autostart: false, () => try_alt_keys(keys, (before, after) => {
     expect after == before
   }))
+}
+
+// Space on row 3's language makes it Telugu.
+const edit_row_3 = "{down}{down}{right} "
+
+fn with_telugu_in_row_3() -> Plan {
+  var edited = tested_client()
+  edited.set_cell(2, 1, :typed(0))
+  edited
+}
+
+fn with_row_3_failed() -> Text { plan_file.encode(tested_client("ynn")) }
+
+fn printed_table(app: HostProcess) -> Plan {
+  printed = app.terminal_output().cut_text(leave_full_screen).1 else panic("it's still on screen")
+  plan_file.decode(printed.cut_last('}').0 + "}")
+}
+
+test "a table.json that was changed outside is left alone, and my table is printed" with scenarios {
+  outside = each(with_row_3_failed(), "shopping list", "")
+  scenarios.run(main, autostart: false, () => {
+    app = start_with(tested_client())
+    write_file(table_path, outside)
+    press(app, edit_row_3, "Not saved")
+    expect screen(app)
+      .words()
+      .list()
+      .join(" ")
+      .contains(
+        "Not saved: table.json was changed outside the program. Move it away to let your table be saved."
+      )
+
+    app.type_text("q")
+    expect app.wait_for_exit(1s) == 1 and read_file(table_path) == outside
+    expect printed_table(app) == with_telugu_in_row_3()
+  })
+}
+
+fn remove_table() {
+  main_host().edit_disk(disk => { _ = disk.files.swap_remove(table_path) })
+}
+
+test "once the changed file is moved away, my table is saved" with scenarios {
+  scenarios.run(main, autostart: false, () => {
+    app = start_with(tested_client())
+    write_file(table_path, with_row_3_failed())
+    press(app, edit_row_3, "Not saved")
+    remove_table()
+    expect becomes_true(1s, () => not screen(app).contains("Not saved"))
+    expect saved_plan() == with_telugu_in_row_3()
+    app.type_text("q")
+    expect app.wait_for_exit(1s) == 0
+  })
+}
+
+test "a table.json that was deleted is written again at exit" with scenarios {
+  scenarios.run(main, autostart: false, () => {
+    app = start_with(tested_client())
+    remove_table()
+    app.type_text("q")
+    expect app.wait_for_exit(1s) == 0 and saved_plan() == tested_client()
+  })
+}
+
+test "a change from outside is no error if I've edited nothing" with scenarios {
+  scenarios.run(main, autostart: false, () => {
+    app = start_with(tested_client())
+    write_file(table_path, with_row_3_failed())
+    app.type_text("q")
+    expect app.wait_for_exit(1s) == 0 and read_file(table_path) == with_row_3_failed()
+  })
+}
+
+test "an exact copy of table.json is no change" with scenarios {
+  scenarios.run(main, autostart: false, () => {
+    app = start_with(tested_client())
+    remove_table()
+    write_file(table_path, plan_file.encode(tested_client()))
+    app.type_text(edit_row_3)
+    expect becomes_true(500ms, () => saved_plan() == with_telugu_in_row_3())
+    expect not app.terminal_output().contains("saved")
+  })
 }
