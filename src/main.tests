@@ -391,3 +391,52 @@ test "an exact copy of table.json is no change" with scenarios {
     expect not app.terminal_output().contains("saved")
   })
 }
+
+// What the tester, or another program, may do while the table is open.
+type Step = edit_cell | change_file | restore_backup | copy_file | delete_file
+
+test "whatever happens to table.json, nobody's work is lost without a word" (steps: List<Step>)
+    with scenarios {
+  scenarios.run(main, autostart: false, () => {
+    // The program wouldn't write this blank line.
+    var own = plan_file.encode(tested_client()) + "\n"
+    var file: Text? = own
+    var backup = copy own, mine = tested_client(), has_edited = false, is_unsaved = false
+    write_file(table_path, own)
+    app = start()
+    settle(app, "{down}{down}")
+    for number, step in steps.first_items(10) {
+      match step {
+        :edit_cell => {
+          app.type_text(" ")
+          device = mine.rows[2][0].index() else panic("it's never blank")
+          mine.set_cell(2, 0, :typed((device + 1) % 3))
+          (has_edited, is_unsaved) = (true, true)
+        }
+        :change_file => file = own.replace("Card", number.zero_pad(4))
+        :restore_backup => file = backup
+        :copy_file => backup = own
+        :delete_file => file = none
+      }
+
+      if step is not :edit_cell {
+        remove_table()
+        if file is some(contents) { write_file(table_path, contents) }
+      }
+
+      if is_unsaved and (file is none or file == own) {
+        own = plan_file.encode(mine)
+        (file, is_unsaved) = (own, false)
+      }
+
+      _ = tasks.sleep(400ms)
+      expect read_file(table_path) == file and screen(app).contains("Not saved") == is_unsaved
+    }
+
+    app.type_text("q")
+    is_refused = has_edited and file is some(contents) and contents != own
+    expect app.wait_for_exit(1s) == if is_refused { 1 } else { 0 }
+    expect read_file(table_path) == (file else plan_file.encode(mine))
+    if is_refused { expect printed_table(app) == mine }
+  })
+}
