@@ -10,7 +10,7 @@
 4. If a row is called redundant, I can delete it and exactly the same pairs are covered, also when the search gives up on some rows.
 5. The pairs shown for a row are the ones that I'd lose by deleting it.
 6. The export has all my tests, and leaves out no pair that's still uncovered. If it may lack a label, it says so.
-7. My table is never lost: a change is saved or I'm told that it wasn't, and a file that can't be read is left alone.
+7. My table is never lost: a change that the screen has shown is saved or I'm told that it wasn't, and a file that can't be read is left alone.
 8. Every row has one cell for each setting, and every cell and forbidden pair names a value that exists. Deleting a setting or a value never changes what another one means.
 9. If a pair is called impossible, or a row can't be completed, no test that I could run has those values.
 10. In "N of M pairs covered", N is how many pairs are covered, and M is how many aren't forbidden.
@@ -28,6 +28,7 @@
 22. Replacing a value changes no cell that didn't have it, and adds, removes or moves no row.
 23. One undo takes back the whole replacement.
 24. A key pressed with Alt never changes the table or closes a box.
+25. A table.json that something else changed is never saved over.
 
 ## Other rules
 - Names are trimmed, can't be blank or have control characters, and can't differ only in case from another setting, or from another value of the same setting. They may have characters that can't be seen, such as a zero-width space.
@@ -57,4 +58,6 @@
 - The export's tests always end with a Result column. Its third table, of the covered pairs that haven't passed, is there only if some row has a result, and its last heading is always just "Note".
 - A change is saved within about a quarter of a second, or as soon after that as the key in hand is done. It's also saved before Ctrl-Z and at exit. A signal, or closing the terminal, drops the keys that are still waiting.
 - A failed save is shown and tried again. If it still fails at exit, the table is printed, and the exit code is 1, unless a signal stopped the program, which then ends by that signal.
-- One copy of the program can have a folder open at a time. It reads table.json only at the start, so edit that by hand only while it's closed.
+- One copy of the program can have a folder open at a time.
+- An edit that was undone still counts as an edit, when table.json is found changed at exit. So does one that was saved before the file changed.
+- If there was no table.json at the start and nothing is edited, none is made. If the folder itself has gone, it isn't made again, and that's a failed save.

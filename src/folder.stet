@@ -1,4 +1,5 @@
 // The folder in which a table is kept.
+import file_changes { Snapshot }
 import io
 import ./document { Document }
 import ./export
@@ -15,17 +16,20 @@ pub fn reserve(folder: Path) -> io.Lock {
   io.lock("{folder}/", wait: 0s)
 }
 
-pub fn load(folder: Path) -> Plan {
-  // Only a missing file gives a new table, which would be saved over whatever is there.
+// `contents` is none if there was no file.
+pub data Loaded { plan: Plan, contents: List<u8>? }
+
+pub fn load(folder: Path) -> Loaded {
+  // Only a missing file gives a new table.
   claim if succeeds {
     plan_file.decode returned _ or any io.read(_, _) failed io.Error(e) { e.reason is :missing }
   }
 
   bytes = io.read("{folder}/{table_name}") catch io.Error { reason: :missing, .. } {
-    return Plan.new()
+    return Loaded { plan: Plan.new(), contents: none }
   }
 
-  plan_file.decode(bytes)
+  Loaded { plan: plan_file.decode(bytes), contents: bytes }
 }
 
 pub fn write_export(folder: Path, plan: Plan) {
@@ -35,23 +39,99 @@ pub fn write_export(folder: Path, plan: Plan) {
   io.save("{folder}/{export_name}", export.to_csv(plan))
 }
 
-// Knows which revision of a document the folder holds.
-pub type Saver { folder: Path, saved_revision: Int }
+pub data ChangedOutside {}
 
-// The document has to be the one that was just loaded from the folder.
-pub fn Saver.new(take folder: Path, document: Document) -> Saver {
-  Saver { folder, saved_revision: document.revision }
+pub ChangedOutside is Shown {
+  fn text(self) -> LogLine { "table.json was changed outside the program" }
+}
+
+// Knows which revision of a document the folder holds, and in which bytes.
+pub type Saver {
+  folder: Path,
+  loaded_revision: Int,
+  saved_revision: Int,
+  // What table.json held when it was last read or written.
+  known: Frozen<List<u8>?>,
+  // A save that failed may still have put these in the file.
+  attempted: Frozen<List<u8>?> = Frozen.of(none),
+}
+
+// The document has to be the one that was just loaded from these contents.
+pub fn Saver.new(take folder: Path, document: Document, take contents: List<u8>?) -> Saver {
+  Saver {
+    folder,
+    loaded_revision: document.revision,
+    saved_revision: document.revision,
+    known: Frozen.of(contents),
+  }
 }
 
 pub fn Saver.is_behind(self, document: Document) -> Bool { @saved_revision != document.revision }
 
 pub fn Saver.save_changes(edit self, document: Document) {
   // A change never counts as saved unless it was.
-  claim @saved_revision == old @saved_revision or io.save returned _
+  claim @saved_revision == old @saved_revision or Saver.save returned _
   claim if succeeds { @saved_revision == document.revision }
-  claim before io.save(_, contents, _) { contents == plan_file.encode(document.plan.value).bytes }
 
-  if not @is_behind(document) { return }
-  io.save("{@folder}/{table_name}", plan_file.encode(document.plan.value))
+  if @is_behind(document) { @save(document) }
+}
+
+// Like `save_changes`, but it doesn't take for granted that the file still holds the last save.
+pub fn Saver.finish(edit self, document: Document) {
+  claim if succeeds and document.revision != old @loaded_revision {
+    Saver.save returned _
+      or (old @saved_revision == document.revision
+        and any file_changes.snapshot(_, _) returned found { found.bytes == old @known.value })
+  }
+
+  path: Path = "{@folder}/{table_name}"
+  needs_save = if document.revision == @loaded_revision {
+    @known.value is not none and not io.exists(path)
+  } else {
+    @is_behind(document) or file_changes.snapshot(path).bytes != @known.value
+  }
+
+  if needs_save { @save(document) }
+}
+
+spec fn is_file_of(contents: List<u8>?, document: Document) -> Bool {
+  contents is some(bytes) and bytes == plan_file.encode(document.plan.value).bytes
+}
+
+fn Saver.save(edit self, document: Document) {
+  claim if succeeds {
+    Snapshot.replace_if_unchanged returned _ and @saved_revision == document.revision
+  } else {
+    @saved_revision == old @saved_revision
+  }
+
+  // It writes this table, and only in place of nothing or of bytes that the program read or wrote.
+  claim never uses files except [files.read, Snapshot.replace_if_unchanged]
+  claim before Snapshot.replace_if_unchanged(replaced, _, contents, _) {
+    contents == plan_file.encode(document.plan.value).bytes
+      and (replaced.bytes is none
+        or replaced.bytes == old @known.value
+        or replaced.bytes == old @attempted.value)
+  }
+
+  // What something else wrote never comes to count as the program's own.
+  claim if succeeds { is_file_of(@known.value, document) }
+  claim @attempted == old @attempted or is_file_of(@attempted.value, document)
+  claim @known == old @known or @known == old @attempted or is_file_of(@known.value, document)
+
+  path: Path = "{@folder}/{table_name}"
+  found = file_changes.snapshot(path)
+  if found.bytes is not none {
+    if found.bytes == @attempted.value { @known = @attempted }
+    if found.bytes != @known.value { fail ChangedOutside {} }
+  }
+
+  contents = plan_file.encode(document.plan.value).into_bytes()
+  @attempted = Frozen.of(some(contents))
+  found.replace_if_unchanged(path, contents) catch io.Error { reason: :changed, .. } {
+    fail ChangedOutside {}
+  }
+
+  @known = @attempted
   @saved_revision = document.revision
 }

@@ -22,8 +22,8 @@ data Options { folder: cli.File }
 Options is cli.Cli { folder as "FOLDER" }
 
 // A table that can't be read is never saved over, and nothing else writes a file but the export.
-claim before Saver.save_changes(_, _) { folder.load returned _ }
-claim never uses files except [files.read, folder.reserve, folder.write_export, Saver.save_changes]
+claim before Saver.save(_, _) { folder.load returned _ }
+claim never uses files except [files.read, folder.reserve, folder.write_export, Saver.save]
 
 // How long the program has to finish after a signal such as SIGTERM.
 const time_to_stop = 5s
@@ -36,7 +36,13 @@ type State { app: App, saver: Saver, last_save: MonotonicTime, save_problem: Tex
 // After a failure the tester can go on working, and the save is tried again.
 fn save(edit state: State) {
   state.save_problem = none
-  state.saver.save_changes(state.app.document) catch e { state.save_problem = "Not saved: {e}" }
+  state.saver.save_changes(state.app.document) catch e {
+    state.save_problem = match e {
+      folder.ChangedOutside(_) => "Not saved: {e}. Moving it away lets your table be saved."
+      io.Error(_) => "Not saved: {e}"
+    }
+  }
+
   state.last_save = Clock.monotonic()
 }
 
@@ -94,7 +100,7 @@ fn run_on_screen(path: Path, edit state: State) -> ui.Ending {
 fn run(path: Path) -> ui.Ending {
   // It never ends well without saving once the screen has closed.
   claim if succeeds {
-    after run_on_screen(_, _) returned _ { Saver.save_changes returned _ }
+    after run_on_screen(_, _) returned _ { Saver.finish returned _ }
   }
 
   _lock = folder.reserve(path) catch e {
@@ -105,7 +111,7 @@ fn run(path: Path) -> ui.Ending {
     fail Failure { message: "can't use the folder: {e}" }
   }
 
-  plan = folder.load(path) catch e {
+  loaded = folder.load(path) catch e {
     reason: LogLine = match e {
       io.Error(problem) => "{problem}"
       plan_file.Invalid(problem) => "{system.unquoted_line(problem.reason)}"
@@ -114,10 +120,11 @@ fn run(path: Path) -> ui.Ending {
     fail Failure { message: "can't read {folder.table_name}: {reason}" }
   }
 
-  app = App.new(plan)
-  var state = State { saver: Saver.new(path, app.document), app, last_save: Clock.monotonic() }
+  app = App.new(loaded.plan)
+  saver = Saver.new(path, app.document, loaded.contents)
+  var state = State { saver, app, last_save: Clock.monotonic() }
   ending = run_on_screen(path, edit state)
-  state.saver.save_changes(state.app.document) catch e {
+  state.saver.finish(state.app.document) catch e {
     Console.print(plan_file.encode(state.app.document.plan.value))
     fail Failure { message: "can't save {folder.table_name}, so it's printed above: {e}" }
   }

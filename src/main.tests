@@ -1,4 +1,5 @@
 // These tests run the real main on a simulated machine, where waiting takes no time.
+import sim
 import extra/tui
 import server/scenarios {
   HostProcess, becomes_true, main_host, read_file, start_command, write_file,
@@ -337,7 +338,7 @@ test "a table.json that was changed outside is left alone, and my table is print
       .list()
       .join(" ")
       .contains(
-        "Not saved: table.json was changed outside the program. Move it away to let your table be saved."
+        "Not saved: table.json was changed outside the program. Moving it away lets your table be saved."
       )
 
     app.type_text("q")
@@ -438,5 +439,64 @@ test "whatever happens to table.json, nobody's work is lost without a word" (ste
     expect app.wait_for_exit(1s) == if is_refused { 1 } else { 0 }
     expect read_file(table_path) == (file else plan_file.encode(mine))
     if is_refused { expect printed_table(app) == mine }
+  })
+}
+
+test "a change from outside during a save is lost only in the instant before its rename"
+    with scenarios {
+  scenarios.run(main, autostart: false, () => {
+    var lost_at = List<Int>(), operation = 1
+    loop {
+      app = start_with(tested_client())
+      (code, outside) = sim.pause_at_file_operation(
+        operation,
+        1m,
+        () => {
+          app.type_text("{edit_row_3}q")
+          app.wait_for_exit(1s)
+        },
+        _ => write_file(table_path, with_row_3_failed()),
+      )
+
+      expect code is some(0 | 1)
+      if outside is none { break }
+      if read_file(table_path) != with_row_3_failed() { lost_at.push(operation) }
+      operation += 1
+    }
+
+    // No system can compare and rename in one step. These are the calls from the library's last
+    // read of the file, which follows the slow sync, to its rename.
+    expect lost_at.size == 5 and lost_at[4] == lost_at[0] + 4
+  })
+}
+
+test "a save that failed after its rename isn't taken for a change from outside" with scenarios {
+  scenarios.run(main, autostart: false, () => {
+    app = start_with(tested_client())
+    main_host().edit_disk(disk => disk.syncs_before_failure = 1)
+    press(app, edit_row_3, "Not saved")
+    expect saved_plan() == with_telugu_in_row_3()
+    settle(app, "u")
+    main_host().edit_disk(disk => disk.syncs_before_failure = none)
+    expect becomes_true(1s, () => not screen(app).contains("Not saved"))
+    expect saved_plan() == tested_client()
+  })
+}
+
+test "no table.json is made if there was none, and I've edited nothing" with scenarios {
+  scenarios.run(main, autostart: false, () => {
+    app = start()
+    app.type_text("q")
+    expect app.wait_for_exit(1s) == 0 and read_file(table_path) is none
+  })
+}
+
+test "a table.json that appears after the start is left alone" with scenarios {
+  scenarios.run(main, autostart: false, () => {
+    app = start()
+    write_file(table_path, with_row_3_failed())
+    press(app, "sDevice\r\r", "changed outside")
+    app.type_text("q")
+    expect app.wait_for_exit(1s) == 1 and read_file(table_path) == with_row_3_failed()
   })
 }
