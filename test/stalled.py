@@ -3,12 +3,15 @@
 
 A scenario test can't show this, since a simulated terminal always takes it.
 """
+import contextlib
 import fcntl
 import json
 import os
 import pty
+import random
 import select
 import signal
+import statistics
 import struct
 import subprocess
 import tempfile
@@ -66,6 +69,14 @@ class Program:
     def stop_output(self):
         termios.tcflow(self.terminal, termios.TCOOFF)
 
+    def fill_output(self):
+        """Leaves room for only a part of a frame, as a connection does that has stopped reading."""
+        other = os.open(os.ttyname(self.terminal), os.O_WRONLY | os.O_NONBLOCK | os.O_NOCTTY)
+        with contextlib.suppress(BlockingIOError):
+            while True:
+                os.write(other, b"\0" * 64)
+        os.close(other)
+
     def do(self, action):
         if isinstance(action, bytes):
             self.press(action)
@@ -87,5 +98,36 @@ def saves_the_filled_row(action):
         assert program.row_count() == 4, f"the row was lost after {action!r}"
 
 
+def seconds_to_save(rng, stall, action):
+    """Makes some changes at any pace, and returns how long the last one took to be saved."""
+    with Program() as program:
+        rows = 3 + rng.randint(1, 3)
+        for _ in range(3, rows):
+            time.sleep(rng.choice([0, 0.1]))
+            program.press(b"f", b"Filled")
+            shown = time.monotonic()
+            program.press(b"U", b"Nothing")  # This makes it draw the next notice whole.
+
+        stall(program)
+        program.press(rng.choice([b"", b"1", b"\x0c" * 20]))  # Ctrl-L draws everything again.
+        time.sleep(rng.choice([0, 0.05]))
+        program.do(action)
+        while program.row_count() != rows:
+            assert time.monotonic() - shown < 2, f"a row was lost: {stall.__name__}, {action!r}"
+            time.sleep(0.01)
+        return time.monotonic() - shown
+
+
 for action in (signal.SIGTERM, signal.SIGHUP, b"q", b""):
     saves_the_filled_row(action)
+
+rng = random.Random(1)
+keys = [b"", b"q", b"\x03", b"\x1a", b"e", b"\x1b"]
+signals = [signal.SIGTERM, signal.SIGHUP, signal.SIGINT, signal.SIGQUIT, signal.SIGWINCH]
+times = [
+    seconds_to_save(rng, stall, action)
+    for stall in (Program.stop_output, Program.fill_output)
+    for action in keys + signals
+]
+print(f"saved in {statistics.median(times):.2f} s as a rule, and {max(times):.2f} s at most")
+assert statistics.median(times) < 0.4
