@@ -56,7 +56,7 @@
 - The total takes a line of its own, above the screens' names, when it doesn't fit beside them.
 - The export has every row, with a note on those that are forbidden, can't be completed, are not checked, or are partial or redundant. A blank under a setting that has no values doesn't make a row partial. It replaces the last export. A name that a spreadsheet would run, or change as a number, such as `=1` or `1.10`, gets a `'` in front.
 - The export's tests always end with a Result column. Its third table, of the covered pairs that haven't passed, is there only if some row has a result, and its last heading is always just "Note".
-- A change is saved within about a quarter of a second, or as soon after that as the key in hand is done. It's also saved before Ctrl-Z and at exit. A signal, or closing the terminal, drops the keys that are still waiting.
+- A change is saved within about a quarter of a second, whether or not the terminal takes output. It's also saved before Ctrl-Z and at exit. A signal, or closing the terminal, drops the keys that are still waiting.
 - A failed save is shown and tried again. If it still fails at exit, the table is printed, and the exit code is 1, unless a signal stopped the program, which then ends by that signal.
 - One copy of the program can have a folder open at a time.
 - An edit that was undone still counts as an edit, when table.json is found changed at exit. So does one that was saved before the file changed.

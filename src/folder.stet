@@ -1,7 +1,6 @@
 // The folder in which a table is kept.
 import file_changes { Snapshot }
 import io
-import ./document { Document }
 import ./export
 import ./plan { Plan }
 import ./plan_file
@@ -45,93 +44,87 @@ pub ChangedOutside is Shown {
   fn text(self) -> LogLine { "table.json was changed outside the program" }
 }
 
-// Knows which revision of a document the folder holds, and in which bytes.
+// A table, and how many changes have been made since it was loaded.
+pub data Version { plan: Frozen<Plan>, changes: Int }
+
+// Knows which version of the table the folder holds, and in which bytes.
 pub type Saver {
-  folder: Path,
-  loaded_revision: Int,
-  saved_revision: Int,
+  saved_changes: Int = 0,
   // What table.json held when it was last read or written.
   known: Frozen<List<u8>?>,
   // A save that failed may still have put these in the file.
   attempted: Frozen<List<u8>?> = Frozen.of(none),
 }
 
-// The document has to be the one that was just loaded from these contents.
-pub fn Saver.new(take folder: Path, document: Document, take contents: List<u8>?) -> Saver {
-  Saver {
-    folder,
-    loaded_revision: document.revision,
-    saved_revision: document.revision,
-    known: Frozen.of(contents),
-  }
-}
+// `contents` has to be what was just loaded from the folder.
+pub fn Saver.new(take contents: List<u8>?) -> Saver { Saver { known: Frozen.of(contents) } }
 
-pub fn Saver.is_behind(self, document: Document) -> Bool { @saved_revision != document.revision }
+pub fn Saver.is_behind(self, version: Version) -> Bool { @saved_changes != version.changes }
 
-pub fn Saver.save_changes(edit self, document: Document) {
+pub fn Saver.save_changes(edit self, folder: Path, version: Version) {
   // A change never counts as saved unless it was.
-  claim @saved_revision == old @saved_revision or Saver.save returned _
-  claim if succeeds { @saved_revision == document.revision }
+  claim @saved_changes == old @saved_changes or Saver.save returned _
+  claim if succeeds { @saved_changes == version.changes }
 
-  if @is_behind(document) { @save(document) }
+  if @is_behind(version) { @save(folder, version) }
 }
 
 // Like `save_changes`, but it doesn't take for granted that the file still holds the last save.
-pub fn Saver.finish(edit self, document: Document) {
-  claim if succeeds and document.revision != old @loaded_revision {
+pub fn Saver.finish(edit self, folder: Path, version: Version) {
+  claim if succeeds and version.changes != 0 {
     Saver.save returned _
-      or (old @saved_revision == document.revision
+      or (old @saved_changes == version.changes
         and any file_changes.snapshot(_, _) returned found { found.bytes == old @known.value })
   }
 
-  path: Path = "{@folder}/{table_name}"
-  needs_save = if document.revision == @loaded_revision {
+  path: Path = "{folder}/{table_name}"
+  needs_save = if version.changes == 0 {
     @known.value is not none and not io.exists(path)
   } else {
-    @is_behind(document) or file_changes.snapshot(path).bytes != @known.value
+    @is_behind(version) or file_changes.snapshot(path).bytes != @known.value
   }
 
-  if needs_save { @save(document) }
+  if needs_save { @save(folder, version) }
 }
 
-spec fn is_file_of(contents: List<u8>?, document: Document) -> Bool {
-  contents is some(bytes) and bytes == plan_file.encode(document.plan.value).bytes
+spec fn is_file_of(contents: List<u8>?, version: Version) -> Bool {
+  contents is some(bytes) and bytes == plan_file.encode(version.plan.value).bytes
 }
 
-fn Saver.save(edit self, document: Document) {
+fn Saver.save(edit self, folder: Path, version: Version) {
   claim if succeeds {
-    Snapshot.replace_if_unchanged returned _ and @saved_revision == document.revision
+    Snapshot.replace_if_unchanged returned _ and @saved_changes == version.changes
   } else {
-    @saved_revision == old @saved_revision
+    @saved_changes == old @saved_changes
   }
 
   // It writes this table, and only in place of nothing or of bytes that the program read or wrote.
   claim never uses files except [files.read, Snapshot.replace_if_unchanged]
   claim before Snapshot.replace_if_unchanged(replaced, _, contents, _) {
-    contents == plan_file.encode(document.plan.value).bytes
+    contents == plan_file.encode(version.plan.value).bytes
       and (replaced.bytes is none
         or replaced.bytes == old @known.value
         or replaced.bytes == old @attempted.value)
   }
 
   // What something else wrote never comes to count as the program's own.
-  claim if succeeds { is_file_of(@known.value, document) }
-  claim @attempted == old @attempted or is_file_of(@attempted.value, document)
-  claim @known == old @known or @known == old @attempted or is_file_of(@known.value, document)
+  claim if succeeds { is_file_of(@known.value, version) }
+  claim @attempted == old @attempted or is_file_of(@attempted.value, version)
+  claim @known == old @known or @known == old @attempted or is_file_of(@known.value, version)
 
-  path: Path = "{@folder}/{table_name}"
+  path: Path = "{folder}/{table_name}"
   found = file_changes.snapshot(path)
   if found.bytes is not none {
     if found.bytes == @attempted.value { @known = @attempted }
     if found.bytes != @known.value { fail ChangedOutside {} }
   }
 
-  contents = plan_file.encode(document.plan.value).into_bytes()
+  contents = plan_file.encode(version.plan.value).into_bytes()
   @attempted = Frozen.of(some(contents))
   found.replace_if_unchanged(path, contents) catch io.Error { reason: :changed, .. } {
     fail ChangedOutside {}
   }
 
   @known = @attempted
-  @saved_revision = document.revision
+  @saved_changes = version.changes
 }

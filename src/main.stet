@@ -9,10 +9,11 @@ import tasks
 import terminal
 import extra/term_ui as ui
 import ./app { App }
+import ./autosave { Autosave, Exchange }
 import ./document { Document }
 import ./folder { Saver }
 import ./keyboard
-import ./notice { Notice, problem_style }
+import ./notice { Notice }
 import ./plan_file
 import ./view
 
@@ -22,51 +23,13 @@ data Options { folder: cli.File }
 Options is cli.Cli { folder as "FOLDER" }
 
 // A table that can't be read is never saved over, and nothing else writes a file but the export.
-claim before Saver.save(_, _) { folder.load returned _ }
+claim before Saver.save(_, _, _) { folder.load returned _ }
 claim never uses files except [files.read, folder.reserve, folder.write_export, Saver.save]
 
 // How long the program has to finish after a signal such as SIGTERM.
 const time_to_stop = 5s
-const save_interval = 250ms
 
 type Failure { message: LogLine }
-
-type State { app: App, saver: Saver, last_save: MonotonicTime, save_problem: Text? = none }
-
-// After a failure the tester can go on working, and the save is tried again.
-fn save(edit state: State) {
-  state.save_problem = none
-  state.saver.save_changes(state.app.document) catch e {
-    state.save_problem = match e {
-      folder.ChangedOutside(_) => "Not saved: {e}. Moving it away lets your table be saved."
-      io.Error(_) => "Not saved: {e}"
-    }
-  }
-
-  state.last_save = Clock.monotonic()
-}
-
-fn autosave(edit state: State) {
-  // Neither the timer nor a signal is heard while keys are waiting, and on a large table a held key
-  // can pile up minutes of them. So both are looked at before each key.
-  ui.intercept_keys(event => {
-    is_stopping = not tasks.yield_now()
-    if is_stopping {
-      ui.quit()
-    } else if event is :key(:char('z'), :ctrl)
-        or Clock.monotonic() - state.last_save >= save_interval {
-      save(edit state)
-    }
-
-    is_stopping
-  })
-
-  if state.saver.is_behind(state.app.document) and ui.every("save", save_interval) {
-    save(edit state)
-  }
-
-  if state.save_problem is some(problem) { ui.text(problem, style: problem_style) }
-}
 
 fn export(path: Path, document: Document) -> Notice {
   folder.write_export(path, document.plan.value) catch e { return :refused("Not exported: {e}") }
@@ -75,20 +38,32 @@ fn export(path: Path, document: Document) -> Notice {
   :done("Exported {tests} and {gaps} to {path.display()}/{folder.export_name}.")
 }
 
-// Takes over the terminal, runs the view until it ends, and then puts the terminal back.
-fn run_on_screen(path: Path, edit state: State) -> ui.Ending {
-  (ending, received) = terminal.full_screen(time_to_stop, screen => {
-    with ScreenIo = screen.io(), ScreenIo = keyboard.WithAltEscape {} {
-      ui.run(edit state, (edit draft, edit provider) => with ui.View = edit provider {
-        view.show(edit draft.app)
-        if ui.is_pressed(:char('e'), help: "export") {
-          draft.app.notice = export(path, draft.app.document)
-        }
+fn show(path: Path, edit app: App) {
+  view.show(edit app)
+  if ui.is_pressed(:char('e'), help: "export") { app.notice = export(path, app.document) }
 
-        autosave(edit draft)
+  // A signal isn't heard while keys are waiting, and on a large table a held key can pile up
+  // minutes of them. So it's looked for before each key.
+  ui.intercept_keys(_ => {
+    is_stopping = not tasks.yield_now()
+    if is_stopping { ui.quit() }
+    is_stopping
+  })
+
+  autosave.show(app.document)
+}
+
+// Takes over the terminal, runs the view until it ends, and then puts the terminal back.
+fn run_on_screen(path: Path, start: App) -> ui.Ending {
+  options = ui.Options { redraw_on: autosave.warning_changed }
+  (ending, received) = terminal.full_screen(time_to_stop, screen => autosave.during(path, () => {
+    var app = copy start
+    with ScreenIo = screen.io(), ScreenIo = keyboard.WithAltEscape {} {
+      ui.run(edit app, options, (edit draft, edit provider) => with ui.View = edit provider {
+        show(path, edit draft)
       })
     }
-  }) catch e {
+  })) catch e {
     fail Failure { message: "can't use the terminal: {e}" }
   }
 
@@ -121,11 +96,13 @@ fn run(path: Path) -> ui.Ending {
   }
 
   app = App.new(loaded.plan)
-  saver = Saver.new(path, app.document, loaded.contents)
-  var state = State { saver, app, last_save: Clock.monotonic() }
-  ending = run_on_screen(path, edit state)
-  state.saver.finish(state.app.document) catch e {
-    Console.print(plan_file.encode(state.app.document.plan.value))
+  (ending, last) = with Autosave = Exchange.new(Saver.new(loaded.contents), app.document) {
+    (run_on_screen(path, app), Autosave.current())
+  }
+
+  var saver = copy last.saver
+  saver.finish(path, last.latest) catch e {
+    Console.print(plan_file.encode(last.latest.plan.value))
     fail Failure { message: "can't save {folder.table_name}, so it's printed above: {e}" }
   }
 

@@ -500,3 +500,30 @@ test "a table.json that appears after the start is left alone" with scenarios {
     expect app.wait_for_exit(1s) == 1 and read_file(table_path) == with_row_3_failed()
   })
 }
+
+test "a key or a signal at any point of a save loses no change" with scenarios {
+  is_signaled = each(false, true)
+  scenarios.run(main, autostart: false, () => {
+    var operation = 1
+    loop {
+      app = start_with(tested_client())
+      (_, paused) = sim.pause_at_file_operation(
+        operation,
+        1m,
+        () => settle(app, edit_row_3),
+        _ => if is_signaled { app.signal(:term) } else { app.type_text("1sNetwork\r\r") },
+      )
+
+      if paused is none { break }
+      _ = tasks.sleep(300ms)
+      var expected = with_telugu_in_row_3()
+      if not is_signaled { expected.add_setting("Network") }
+      expect saved_plan() == expected and not app.terminal_output().contains("outside")
+      app.signal(:kill)
+      _ = app.wait_for_exit(1s)
+      operation += 1
+    }
+
+    expect operation > 10
+  })
+}

@@ -98,6 +98,15 @@ def saves_the_filled_row(action):
         assert program.row_count() == 4, f"the row was lost after {action!r}"
 
 
+def writes_the_deleted_table_again(stop):
+    with Program() as program:
+        program.stop_output()
+        os.remove(program.path)
+        program.do(stop)
+        time.sleep(1)
+        assert program.row_count() == 3
+
+
 def seconds_to_save(rng, stall, action):
     """Makes some changes at any pace, and returns how long the last one took to be saved."""
     with Program() as program:
@@ -120,6 +129,9 @@ def seconds_to_save(rng, stall, action):
 
 for action in (signal.SIGTERM, signal.SIGHUP, b"q", b""):
     saves_the_filled_row(action)
+
+for stop in (signal.SIGTERM, signal.SIGHUP):
+    writes_the_deleted_table_again(stop)
 
 rng = random.Random(1)
 keys = [b"", b"q", b"\x03", b"\x1a", b"e", b"\x1b"]
