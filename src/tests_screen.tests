@@ -200,3 +200,16 @@ test "a row with a result can be deleted, and the others keep theirs" {
   expect line_with(driver.press("d"), "│1 ").starts_with("1 failed [Pixel] Hindi Card")
   expect driver.plan().results == [:failed, none, none]
 }
+
+test "deleting a row says that its result went too" {
+  var driver = Driver.new(helpers.tested_client())
+  expect driver.press("{down}d")
+    .lines()
+    .has("Deleted row 2, which had failed, and lost 2 pairs. Press u to undo.")
+  expect driver.press("{up}d")
+    .lines()
+    .has("Deleted row 1, which had passed, and lost 3 pairs. Press u to undo.")
+  expect driver.press("d").lines().has("Deleted row 1, and lost 3 pairs.")
+  driver.press("uuu")
+  expect driver.plan() == helpers.tested_client()
+}
