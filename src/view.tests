@@ -4,7 +4,7 @@ import extra/tui
 import ./driver { Driver, down, escape, home, left, right, up }
 import ./helpers { client }
 import ./pairs { Pair, Row }
-import ./plan { Plan }
+import ./plan { Plan, Result }
 import ./plan_file
 
 // Some keys are listed more than once, so that runs spend most of their time on the table.
@@ -261,6 +261,27 @@ test "whatever is edited, a pair has passed only if it was in a test as that pas
     plan = driver.plan()
     for pair in driver.app.document.report.findings.passed {
       expect seen_to_pass.has(identity(plan, pair))
+    }
+  }
+}
+
+// A notice may wrap.
+fn words_of(screen: Str) -> Text { screen.words().list().join(" ") }
+
+fn count_of(plan: Plan, given: Result) -> Int { plan.results.count(result => result == given) }
+
+test "no edit takes a result away without saying so" (seed: u64) {
+  var rng = random.new(seed)
+  var driver = Driver.new(helpers.covered_client("ynyn"))
+  for step in 0..30 {
+    before = driver.plan()
+    keys = random_edit(edit rng, step)
+    shown = words_of(driver.press(keys))
+    if keys.starts_with("u") { continue }
+    for given in Result.all {
+      is_lost = count_of(driver.plan(), given) < count_of(before, given)
+      is_asked_for = shown.contains("has no result now") or shown.contains("Marked row")
+      expect shown.contains("which had {given.name}") == (is_lost and not is_asked_for)
     }
   }
 }
