@@ -102,14 +102,16 @@ fn choose_value(asked: Edit, edit state: State, edit document: Document, edit no
 fn row_keys(edit state: State, edit document: Document, edit notice: Notice) {
   cursor = state.cursor
   if ui.is_pressed(:char('p'), help: "pairs") { state.is_listing_pairs = true }
-
-  if ui.is_pressed(:char('d'), help: "delete") {
-    lost = document.report.rows[cursor.row].own_pairs.size
-    document.change((edit plan) => plan.remove_row(cursor.row))
-    notice = :done("Deleted row {cursor.row + 1}, and lost {lost.with_noun("pair", "pairs")}.")
-  }
-
+  if ui.is_pressed(:char('d'), help: "delete") { notice = delete_row(edit document, cursor.row) }
   if ui.is_pressed(:char('r'), help: "result") { state.is_marking = true }
+}
+
+fn delete_row(edit document: Document, at: Size) -> Notice {
+  lost = document.report.rows[at].own_pairs.size.with_noun("pair", "pairs")
+  had = document.plan.results[at]
+  document.change((edit plan) => plan.remove_row(at))
+  given = had else return :done("Deleted row {at + 1}, and lost {lost}.")
+  :done("Deleted row {at + 1}, which had {given.name}, and lost {lost}. Press u to undo.")
 }
 
 type NothingToGain {}
