@@ -149,3 +149,21 @@ test "the last line of the list can be replaced, and keys go to the list while i
   expect driver.press("\r\x7f\x7f\x7f\x7f\r").contains("Replaced Card with UPI in 2 rows.")
   expect driver.press("m").contains("Payment has no other value")
 }
+
+const clear_box = "\x15"
+
+test "renaming a value that was tested keeps the results, and says so" {
+  var driver = Driver.new(helpers.tested_client())
+  expect lines_of(driver.press("1{down}r\x7f9\r"))
+    .join(" ")
+    .contains(
+      "2 rows with a result now say Pixel 9. If that's a different value, press u and add it instead."
+    )
+  expect driver.plan().results == helpers.tested_client().results
+  expect driver.press("{down.repeat(5)}r{clear_box}Urdu\r")
+    .contains("1 row with a result now says Urdu.")
+
+  expect not driver.press("{down.repeat(3)}r{clear_box}Cash\r").contains("with a result")
+  expect not driver.press("{home}r{clear_box}Phone\r").contains("with a result")
+  expect driver.plan().settings[0].name == "Phone" and driver.plan().settings[2].values[1] == "Cash"
+}
