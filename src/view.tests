@@ -285,3 +285,37 @@ test "no edit takes a result away without saying so" (seed: u64) {
     }
   }
 }
+
+// Compares by names, as a reader of the export would.
+test "no record comes to name another value without a warning" (seed: u64) {
+  var rng = random.new(seed)
+  var driver = Driver.new(helpers.covered_client("yny"))
+  for step in 0..30 {
+    before = driver.plan()
+
+    // The name may be left as it is, or be rubbed out with Ctrl-U.
+    typed = ["", " ", " again ", "\x15"][rng.below(4)]
+    rename = "1{home}{down.repeat(rng.below(10))}r{typed}\r"
+    keys = if rng.below(2) == 0 { rename } else { random_edit(edit rng, step).trim_suffix(escape) }
+    shown = words_of(driver.press(keys))
+    driver.press(escape)
+
+    after = driver.plan()
+    if keys.starts_with("u") or after.rows.size != before.rows.size { continue }
+    var gained = List<Text>()
+    for at, row in after.rows {
+      if before.results[at] is none { continue }
+      had = pairs.values_in(before.rows[at]).map(value => before.name_of(value))
+      for value in pairs.values_in(row) {
+        if not had.has(after.name_of(value)) { gained.push(after.name_of(value)) }
+      }
+    }
+
+    if gained.first() is some(name) {
+      rows = gained.size.with_noun("row with a result now says", "rows with a result now say")
+      expect shown.contains(" {rows} {name}. If that's a different value")
+    } else {
+      expect not shown.contains("with a result now")
+    }
+  }
+}
