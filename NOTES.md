@@ -44,6 +44,7 @@
 - Deleting a value blanks its cells and drops its forbidden pairs. Deleting a setting drops its column and its forbidden pairs.
 - Replacing a value deletes it, but first gives the chosen value to its cells in the rows that have no result. They stay typed or filled, even if that makes a forbidden pair. The chosen value gains no forbidden pair.
 - A replacement's notice counts the rows that got the chosen value, and how many of those have any forbidden pair, even one that they had before. Rows with a result that were left with a blank are counted apart.
+- A rename that leaves the name as it was is no step for undo, and gives no notice about results.
 - `m` is refused if the setting has no other value. On a setting's name it does nothing, though it's still in the help line.
 - Forbidding a pair changes no row. Rows that have it, or can no longer be completed, just stop earning coverage.
 - Only a whole test can be marked, even if the row already has that result. A refusal closes the view too. Giving a row the result that it has is no step for undo.

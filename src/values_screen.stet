@@ -69,7 +69,7 @@ pub fn show(edit state: State, edit document: Document, edit notice: Notice) {
     entry_keys(entry, edit state, edit document, edit notice)
   }
 
-  show_prompt(edit state, edit document)
+  show_prompt(edit state, edit document, edit notice)
   show_successors(edit state, edit document, edit notice)
 }
 
@@ -142,7 +142,7 @@ fn describe_replacement(before: Plan, after: Plan, retired: Value, successor: Va
   message
 }
 
-fn show_prompt(edit state: State, edit document: Document) {
+fn show_prompt(edit state: State, edit document: Document, edit notice: Notice) {
   var prompt = state.prompt else return
   title = match prompt.question {
     :new_setting => "New setting"
@@ -155,15 +155,16 @@ fn show_prompt(edit state: State, edit document: Document) {
     ui.label(prompt.problem, style: problem_style)
     ui.label("Enter accepts, and Esc closes.", style: ui.theme().muted)
     state.prompt = prompt
-    if is_entered { answer(prompt, edit state, edit document) }
+    if is_entered { answer(prompt, edit state, edit document, edit notice) }
     if ui.is_pressed(:escape) { state.prompt = none }
   })
 }
 
-fn answer(prompt: Prompt, edit state: State, edit document: Document) {
+fn answer(prompt: Prompt, edit state: State, edit document: Document, edit notice: Notice) {
   state.prompt = none
   if prompt.typed.is_empty() { return }
 
+  revision = document.revision
   document.change((edit plan) => match prompt.question {
     :new_setting => plan.add_setting(prompt.typed)
     :new_value(setting) => plan.add_value(setting, prompt.typed)
@@ -172,6 +173,10 @@ fn answer(prompt: Prompt, edit state: State, edit document: Document) {
   }) catch problem {
     state.prompt = Prompt { ..prompt, problem: "Sorry, {problem.message}." }
     return
+  }
+
+  if prompt.question is :new_name(:value(value)) and document.revision != revision {
+    notice = warn_of_results(document.plan.value, value)
   }
 
   // Values come in lists, so it goes on asking for them.
@@ -184,4 +189,18 @@ fn answer(prompt: Prompt, edit state: State, edit document: Document) {
   state.prompt = Prompt { question: :new_value(setting) }
   state.selected =
     entries_of(document.plan.value).count(entry => entry.setting_index() <= setting) - 1
+}
+
+// Renaming is for typos, so the new name takes over the old one's results.
+fn warn_of_results(plan: Plan, renamed: Value) -> Notice {
+  var count = 0
+  for at, row in plan.rows {
+    if plan.results[at] is not none and pairs.value_at(row, renamed.setting) == renamed {
+      count += 1
+    }
+  }
+
+  if count == 0 { return :quiet }
+  rows = count.with_noun("row with a result now says", "rows with a result now say")
+  :done("{rows} {plan.name_of(renamed)}. If that's a different value, press u and add it instead.")
 }

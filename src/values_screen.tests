@@ -167,3 +167,10 @@ test "renaming a value that was tested keeps the results, and says so" {
   expect not driver.press("{home}r{clear_box}Phone\r").contains("with a result")
   expect driver.plan().settings[0].name == "Phone" and driver.plan().settings[2].values[1] == "Cash"
 }
+
+test "a name that's refused or unchanged gives no warning, since u would undo something else" {
+  var driver = Driver.new(helpers.tested_client())
+  typed = each("", " ", "\x7f8", clear_box)
+  expect not driver.press("1{down}r{typed}\r").contains("with a result")
+  expect driver.plan() == helpers.tested_client()
+}
