@@ -1,7 +1,7 @@
 # Notes
 
 ## Open questions
-- What should replacing a value do to a row that has a result? The ticket gives the chosen value to every cell that had the old one. But a test that passed on Pixel 7 would then count as passed on Pixel 8, against rule 16, and one that failed would blame Pixel 8 and be no record, against rule 18. So for now such a row keeps its result and its cell becomes blank, as when the value is deleted, and the notice says so. To move it too, clear its result first. Would you rather have `m` refused, or have it clear those results?
+None.
 
 ## Rules that must always hold
 1. A row with a forbidden pair earns no coverage, not even for its other pairs.
