@@ -1,64 +1,50 @@
 # Notes
 
-## Open questions
-None.
-
 ## Rules that must always hold
-1. A row with a forbidden pair earns no coverage, not even for its other pairs.
-2. Filling never changes a cell that I typed.
-3. Filling never gives me a test with a forbidden pair.
-4. If a row is called redundant, I can delete it and exactly the same pairs are covered, also when the search gives up on some rows.
-5. The pairs shown for a row are the ones that I'd lose by deleting it.
-6. The export has all my tests, and leaves out no pair that's still uncovered. If it may lack a label, it says so.
-7. My table is never lost: a change that the screen has shown is saved or I'm told that it wasn't, and a file that can't be read is left alone.
-8. Every row has one cell for each setting, and every cell and forbidden pair names a value that exists. Deleting a setting or a value never changes what another one means.
-9. If a pair is called impossible, or a row can't be completed, no test that I could run has those values.
-10. In "N of M pairs covered", N is how many pairs are covered, and M is how many aren't forbidden.
-11. `c` keeps every cell that I typed.
-12. Undo and redo bring back the very table that was there.
-13. If a pair counts as covered, some row holds it that I can run, or can complete to a test that I can run.
-14. Whether a row earns coverage depends only on its own cells, the values and the forbidden pairs, and never on the other rows or their order.
-15. A whole test always earns coverage, and is never "not checked".
-16. A pair counts as passed only if some test held both of its values when I marked it passed, whatever I've edited since. A renamed value is still the same value.
-17. Once any row has a result, each pair that's neither forbidden nor passed is in the export's lists exactly once.
-18. A row with a result is a record. Only a change to the settings or their values changes its cells, it never gains a value that it wasn't run with, and it keeps its result until I change that or delete the row.
-19. Results don't change what's covered, a row's own pairs, what `f` chooses or the total at the top.
-20. No failure drops out of sight: the Results screen names every failed row, beside a suspect pair or by itself.
-21. A retest that's filled is a whole test, and holds no other suspect pair.
-22. Replacing a value changes no cell that didn't have it, and adds, removes or moves no row.
-23. One undo takes back the whole replacement.
-24. A key pressed with Alt never changes the table or closes a box.
-25. A table.json that something else changed is never saved over.
+1. A row earns coverage only if I can run it, or can complete it to a test that I can run. So a row with a forbidden pair earns none, not even for its other pairs, and a whole test always earns it and is never "not checked". That depends only on the row's own cells, the values and the forbidden pairs, and never on the other rows, their order or any result.
+2. Neither filling nor `c` changes a cell that I typed. Filling never gives me a test with a forbidden pair, and what `f` chooses doesn't depend on any result.
+3. The pairs shown for a row are the ones that I'd lose by deleting it. If it's called redundant, I can delete it and exactly the same pairs are covered, also when the search gives up on some rows.
+4. In "N of M pairs covered", N is how many pairs are covered, and M is how many aren't forbidden.
+5. If a pair is called impossible, or a row can't be completed, no test that I could run has those values.
+6. The export has all my tests, and leaves out no pair that's still uncovered. Once any row has a result, each pair that's neither forbidden nor passed is in its lists exactly once. If it may lack a label, it says so.
+7. No table is lost. A change that the screen has shown is saved or I'm told that it wasn't, and a table.json that can't be read, or that something else changed, is never saved over.
+8. Every row has one cell for each setting, and every cell and forbidden pair names a value that exists. Deleting a setting or a value never changes what another one means. Replacing a value changes no cell that didn't have it, and adds, removes or moves no row.
+9. Undo and redo bring back the very table that was there. One undo takes back a whole replacement.
+10. A row with a result is a record. Only a change to the settings or their values changes its cells, it never gains a value that it wasn't run with, and it keeps its result until I change that or delete the row. So a pair counts as passed only if some test held both of its values when I marked it passed, whatever I've edited since. A renamed value is still the same value.
+11. No failure drops out of sight: the Results screen names every failed row, beside a suspect pair or by itself.
+12. A retest that's filled is a whole test, and holds no other suspect pair.
+13. A key pressed with Alt never changes the table or closes a box.
 
 ## Other rules
+**Names and values**
 - Names are trimmed, can't be blank or have control characters, and can't differ only in case from another setting, or from another value of the same setting. They may have characters that can't be seen, such as a zero-width space.
 - When a value is being chosen, typing its whole name puts it first, even if that's part of another name. If two settings have a value of that name, the earlier setting's is first, and typing `Setting=Value` finds the other.
-- A tester may type a forbidden pair, and is warned. Filling refuses that row until it's mended.
-- Filling searches for longer than a label does, so it may refuse a row as one that can't be completed while the label still says "not checked".
-- Filling changes only blanks. It keeps cells that it filled earlier, and choosing a value in one makes it typed.
-- Filling completes the row or changes nothing. A setting that has no values stays blank.
-- Filling the `new` line adds no row unless that covers a new pair.
-- A row that has a forbidden pair, can't be completed, is not checked or has fewer than two values is labeled with the first of those that applies, and not as redundant.
-- A row isn't called redundant if it has a result or holds a suspect pair.
-- Otherwise two equal rows are both redundant, and deleting one makes the other needed. So delete one at a time.
-- Deleting a value blanks its cells and drops its forbidden pairs. Deleting a setting drops its column and its forbidden pairs.
-- Replacing a value deletes it, but first gives the chosen value to its cells in the rows that have no result. They stay typed or filled, even if that makes a forbidden pair. The chosen value gains no forbidden pair.
-- A replacement's notice counts the rows that got the chosen value, and how many of those have any forbidden pair, even one that they had before. Rows with a result that were left with a blank are counted apart.
-- A rename that leaves the name as it was is no step for undo, and gives no notice about results.
+- A replacement is made even if it gives a row a forbidden pair. Its notice counts the rows that got the chosen value, and how many of those have any forbidden pair, even one that they had before. Rows with a result that were left with a blank are counted apart.
 - `m` is refused if the setting has no other value. On a setting's name it does nothing, though it's still in the help line.
-- Forbidding a pair changes no row. Rows that have it, or can no longer be completed, just stop earning coverage.
-- Only a whole test can be marked, even if the row already has that result. A refusal closes the view too. Giving a row the result that it has is no step for undo.
+- Renaming to the same name, or giving a row the result that it has, is no step for undo. Such a rename gives no notice about results.
+
+**Rows and filling**
+- A row may have a forbidden pair. Choosing a value that makes one gives a warning, and forbidding a pair changes no row. Filling refuses such a row until it's mended.
+- Filling keeps the cells that it filled earlier, and choosing a value in one makes it typed. Filling the `new` line adds no row unless that covers a new pair.
+- Filling may refuse a row as one that can't be completed while its label still says "not checked".
+- A row that has a forbidden pair, can't be completed, is not checked or has fewer than two values is labeled with the first of those that applies, and not as redundant.
+- Two equal rows can both be redundant, and deleting one makes the other needed. So delete one at a time.
+- Undo goes back to the start of this run, and no further.
+- Forbidden pairs can pose a puzzle that would take years to solve. So filling gives up within about a second, and says so. The search for impossible pairs stops sooner.
+- The total takes a line of its own, above the screens' names, when it doesn't fit beside them.
+
+**Results**
+- Marking a row that isn't a whole test is refused even if it already has that result. A refusal closes the box too.
 - The table has a Result column only while some row has a result. If every setting is deleted, the rows keep their results, and are shown again once there's a setting.
-- A saved row's `"result"` is `"passed"` or `"failed"`, or is left out. Anything else, even `null`, makes the file unreadable. A saved row needn't be whole to have one.
 - A failed row that earns no coverage is named for that, whatever pairs it holds, and isn't listed beside any of them.
 - A retest avoids only forbidden and suspect pairs, so it may hold pairs that haven't been run. It aims at no new coverage. Each Enter adds a row, even if that pair already has a retest.
-- Undo goes back to the start of this run, and no further.
-- Forbidden pairs can pose a puzzle that would take years to solve. So filling gives up within about a second, and says so. The search for impossible pairs stops sooner. Some of those labels may then be missing, and the Uncovered screen and the Note heading of the export's pairs say so.
-- The total takes a line of its own, above the screens' names, when it doesn't fit beside them.
-- The export has every row, with a note on those that are forbidden, can't be completed, are not checked, or are partial or redundant. A blank under a setting that has no values doesn't make a row partial. It replaces the last export. A name that a spreadsheet would run, or change as a number, such as `=1` or `1.10`, gets a `'` in front.
-- The export's tests always end with a Result column. Its third table, of the covered pairs that haven't passed, is there only if some row has a result, and its last heading is always just "Note".
-- A change is saved within about a quarter of a second, whether or not the terminal takes output. It's also saved before Ctrl-Z and at exit. A signal, or closing the terminal, drops the keys that are still waiting.
+
+**The files**
+- The export has a note on each row that's forbidden, can't be completed, is not checked, or is partial or redundant. A blank under a setting that has no values doesn't make a row partial. Its tests always end with a Result column, and its third table's last heading is always just "Note". It replaces the last export.
+- The export puts a `'` in front of a name that a spreadsheet would run, or change as a number, such as `=1` or `1.10`. It can also put one inside a name, after a comma or a semicolon, as in `Hindi,'+English`.
+- A saved row's `"result"` is `"passed"` or `"failed"`, or is left out. Anything else, even `null`, makes the file unreadable. A saved row needn't be whole to have one.
+- The table is also saved before Ctrl-Z and at exit. A signal, or closing the terminal, drops the keys that are still waiting.
 - A failed save is shown and tried again. If it still fails at exit, the table is printed, and the exit code is 1, unless a signal stopped the program, which then ends by that signal.
-- One copy of the program can have a folder open at a time.
 - An edit that was undone still counts as an edit, when table.json is found changed at exit. So does one that was saved before the file changed.
 - If there was no table.json at the start and nothing is edited, none is made. If the folder itself has gone, it isn't made again, and that's a failed save.
+- One copy of the program can have a folder open at a time.
