@@ -1,4 +1,4 @@
-// Runs the whole interface with no terminal.
+// Runs the whole interface with no terminal, and reads its screens.
 import extra/term_ui as ui
 import extra/tui
 import ./app { App }
@@ -11,6 +11,7 @@ pub const right = "\x1b[C"
 pub const left = "\x1b[D"
 pub const home = "\x1b[H"
 pub const escape = "\x1b"
+pub const clear_box = "\x15"  // Ctrl-U
 
 pub data Driver { app: App, session: ui.Session }
 
@@ -29,3 +30,15 @@ pub fn Driver.frame(edit self) -> tui.Frame {
 }
 
 pub fn Driver.plan(self) -> Plan { @app.document.plan.value }
+
+// The text on one line, without borders or extra spaces, so that a notice may wrap.
+pub fn squeezed(shown: Str) -> Text { shown.replace("│", " ").words().list().join(" ") }
+
+pub fn lines_of(screen: Str) -> List<Text> { screen.lines().map(line => squeezed(line)) }
+
+// The text is looked for before the line is squeezed, so it may have a border, as "│1 " does.
+pub fn line_with(screen: Str, text: Str) -> Text {
+  squeezed(
+    screen.lines().first_where(line => line.contains(text)) else panic("no {text} in {screen}")
+  )
+}

@@ -1,13 +1,13 @@
 import random
 import ./helpers { client, covered_client }
 
-fn lines_of(plan: Plan) -> List<Text> {
+fn csv_lines(plan: Plan) -> List<Text> {
   to_csv(plan).trim_prefix(byte_order_mark).lines().map(line => "{line}")
 }
 
 test "the export has every test, and then the uncovered pairs" {
   plan = client(["AAA", "BaB", "BAA", "AA_", "BB_", "AcB", "_CA"], forbidden: ["B_A", "_BB"])
-  expect lines_of(plan).join("\n") == """
+  expect csv_lines(plan).join("\n") == """
     Test,Device,Language,Payment,Pairs only it covers,Note,Result
     1,Pixel,Telugu,UPI,2,,
     2,iPhone,Telugu,Card,3,,
@@ -26,12 +26,12 @@ test "the export has every test, and then the uncovered pairs" {
 }
 
 test "an impossible pair is exported with a note" {
-  lines = lines_of(client(forbidden: ["B_A", "_BB"]))
+  lines = csv_lines(client(forbidden: ["B_A", "_BB"]))
   expect lines.filter(line => line.ends_with("impossible"))
     == ["7,Device,iPhone,Language,Hindi,impossible"]
 }
 
-test "it says so when no pair is uncovered" { expect lines_of(Plan.new()).last() == "none" }
+test "it says so when no pair is uncovered" { expect csv_lines(Plan.new()).last() == "none" }
 
 test "a spreadsheet doesn't split a name, run it or round it" {
   var plan = client(["AAA"])
@@ -39,7 +39,7 @@ test "a spreadsheet doesn't split a name, run it or round it" {
     plan.rename_value(pairs.Value { setting, index: 0 }, name)
   }
 
-  expect csv.rows(lines_of(plan)[1], ',')
+  expect csv.rows(csv_lines(plan)[1], ',')
     == [["1", "Tab \"S9\", 5G", "'=1+1", "'1.10", "3", "", ""]]
 }
 
@@ -76,14 +76,14 @@ test "a test isn't called partial for a setting that has no values" {
 // No whole test exists, but the search can't find that out in time.
 test "a row that the search gave up on says so, and so does the heading of the pairs" {
   plan = helpers.with_rows(helpers.plan_with(helpers.pigeonholes(12)), [helpers.row("AB")])
-  lines = lines_of(plan)
+  lines = csv_lines(plan)
   expect lines[0].ends_with(",Note,Result")
   expect lines[1].ends_with(",0,not checked,")
   expect lines[3].ends_with(",Note (the search stopped early: more pairs may be impossible)")
 }
 
 test "the pairs of a row that can't be completed are listed as uncovered" {
-  lines = lines_of(helpers.stuck_client())
+  lines = csv_lines(helpers.stuck_client())
   expect lines[1] == "1,iPhone,Hindi,4G,,0,can't be completed,"
   expect lines[4..].size == 22
   expect lines.filter(line => line.ends_with("impossible"))
@@ -91,11 +91,11 @@ test "the pairs of a row that can't be completed are listed as uncovered" {
 }
 
 test "a row that shares its pair with one that can't be completed is just partial" {
-  expect lines_of(helpers.stuck_client(["BBA_", "_BA_"]))[2] == "2,,Hindi,4G,,1,partial,"
+  expect csv_lines(helpers.stuck_client(["BBA_", "_BA_"]))[2] == "2,,Hindi,4G,,1,partial,"
 }
 
 test "once a test has a result, the covered pairs that haven't passed come last" {
-  expect lines_of(covered_client("yn")).join("\n") == """
+  expect csv_lines(covered_client("yn")).join("\n") == """
     Test,Device,Language,Payment,Pairs only it covers,Note,Result
     1,Pixel,Telugu,UPI,3,,passed
     2,Pixel,Hindi,Card,3,,failed
@@ -123,13 +123,13 @@ test "it says so when every covered pair has passed" {
   plan.add_row()
   for setting, cell in helpers.row("AAB") { plan.set_cell(4, setting, cell) }
   plan.mark(4, :failed)
-  lines = lines_of(plan)
+  lines = csv_lines(plan)
   expect lines[5] == "5,Pixel,Telugu,Card,0,,failed"
   expect lines[9..] == ["", "Pair not passed,Setting,Value,Other setting,Other value,Note", "none"]
 }
 
 test "the third table is there even if the only result is on a row that earns nothing" {
-  lines = lines_of(helpers.with_results(client(["BAA", "AA_"]), "y"))
+  lines = csv_lines(helpers.with_results(client(["BAA", "AA_"]), "y"))
   expect lines.last() == "1,Device,Pixel,Language,Telugu,not run"
 }
 
@@ -138,7 +138,7 @@ test "each pair that's neither forbidden nor passed is listed just once" (seed: 
   plan = helpers.random_marked_plan(edit rng)
   if not plan.has_results() { return }
 
-  lists = lines_of(plan)[plan.rows.size + 1..]
+  lists = csv_lines(plan)[plan.rows.size + 1..]
   for both in pairs.pairs_among(plan.rules().values()) {
     (a, b) = (both.first, both.second)
     found = lists.filter(line => line.contains(",S{a.setting},v{a.index},S{b.setting},v{b.index},"))

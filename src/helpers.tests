@@ -79,21 +79,26 @@ pub fn all_completions(partial: Row, rules: Rules) -> List<Row> {
 
 // A client with three settings, where an iPhone can't pay by UPI.
 pub fn client(rows: [Str] = [], forbidden: [Str] = ["B_A"]) -> Plan {
-  settings = ["Device Pixel iPhone", "Language Telugu Hindi Urdu", "Payment UPI Card"]
+  settings = ["Device: Pixel, iPhone", "Language: Telugu, Hindi, Urdu", "Payment: UPI, Card"]
   written_plan(settings, forbidden, rows)
 }
 
 // A client with four settings, where no payment goes with both iPhone and Hindi. Unless other rows
 // are given, it has just one, with iPhone, Hindi and 4G.
 pub fn stuck_client(rows: [Str] = ["BBA_"]) -> Plan {
-  settings = ["Device Pixel iPhone", "Language Telugu Hindi", "Network 4G WiFi", "Payment UPI Card"]
+  settings = [
+    "Device: Pixel, iPhone",
+    "Language: Telugu, Hindi",
+    "Network: 4G, WiFi",
+    "Payment: UPI, Card",
+  ]
   written_plan(settings, ["B__A", "_B_B"], rows)
 }
 
 // A client with two values for each setting, and four rows that cover every pair. Each letter of
 // `results` marks a row: y as passed, n as failed, and _ not at all.
 pub fn covered_client(results: Str = "") -> Plan {
-  settings = ["Device Pixel iPhone", "Language Telugu Hindi", "Payment UPI Card"]
+  settings = ["Device: Pixel, iPhone", "Language: Telugu, Hindi", "Payment: UPI, Card"]
   with_results(written_plan(settings, [], ["AAA", "ABB", "BAB", "BBA"]), results)
 }
 
@@ -108,11 +113,8 @@ pub fn tested_client(results: Str = "yn") -> Plan {
 }
 
 fn two_pixels(forbidden: [Str], rows: [Str]) -> Plan {
-  settings = ["Device Pixel7 Pixel8 iPhone", "Language Telugu Hindi", "Payment UPI Card"]
-  var made = written_plan(settings, forbidden, rows)
-  made.rename_value(Value { setting: 0, index: 0 }, "Pixel 7")
-  made.rename_value(Value { setting: 0, index: 1 }, "Pixel 8")
-  made
+  settings = ["Device: Pixel 7, Pixel 8, iPhone", "Language: Telugu, Hindi", "Payment: UPI, Card"]
+  written_plan(settings, forbidden, rows)
 }
 
 // A row needn't be whole, since later edits can leave any row with a result.
@@ -126,13 +128,13 @@ pub fn with_results(take made: Plan, results: Str) -> Plan {
   made
 }
 
-// Each setting is written as its name and then its values.
+// Each setting is written as in "Device: Pixel 7, iPhone".
 fn written_plan(settings: [Str], forbidden: [Str], rows: [Str]) -> Plan {
   var made = Plan.new()
   for setting, line in settings {
-    names = line.words().list()
-    made.add_setting(names[0])
-    for name in names[1..] { made.add_value(setting, name) }
+    (name, some(values)) = line.cut(':') else panic("a setting's name ends with a colon")
+    made.add_setting(name)
+    for value in values.split(',') { made.add_value(setting, value) }
   }
 
   for letters in forbidden { made.forbid(pair(letters)) }

@@ -4,7 +4,7 @@ import extra/tui
 import server/scenarios {
   HostProcess, becomes_true, main_host, read_file, start_command, write_file,
 }
-import ./driver { down, escape, home, right, up }
+import ./driver { down, escape, home, right, squeezed, up }
 import ./helpers { tested_client }
 import ./plan { Plan }
 
@@ -333,13 +333,9 @@ test "a table.json that was changed outside is left alone, and my table is print
     app = start_with(tested_client())
     write_file(table_path, outside)
     press(app, edit_row_3, "Not saved")
-    expect screen(app)
-      .words()
-      .list()
-      .join(" ")
-      .contains(
-        "Not saved: table.json was changed outside the program. Moving it away lets your table be saved."
-      )
+    expect squeezed(screen(app)).contains(
+      "Not saved: table.json was changed outside the program. Moving it away lets your table be saved."
+    )
 
     app.type_text("q")
     expect app.wait_for_exit(1s) == 1 and read_file(table_path) == outside

@@ -1,5 +1,5 @@
 import random
-import ./driver { Driver, down, escape, right, up }
+import ./driver { Driver, down, escape, right, squeezed, up }
 import ./export
 import ./helpers { client, covered_client, pair, row }
 import ./pairs { Value }
@@ -10,7 +10,7 @@ fn results_after(edit driver: Driver, keys: Str) -> List<Text> {
   driver.press("5")
     .lines()
     .filter(line => ["│", " Tests: ", " Pairs: "].any(start => line.starts_with(start)))
-    .map(line => line.replace("│", " ").words().list().join(" "))
+    .map(line => squeezed(line))
     .filter(line => not line.is_empty())
 }
 

@@ -1,12 +1,7 @@
 import random
-import ./driver { Driver, down, escape, left, right, up }
+import ./driver { Driver, down, escape, left, line_with, right, up }
 import ./export
 import ./helpers { client, covered_client, pair, row, stuck_client }
-
-fn line_with(screen: Str, text: Str) -> Text {
-  line = screen.lines().first_where(each => each.contains(text)) else panic("no {text} in {screen}")
-  line.replace("│", " ").words().list().join(" ")
-}
 
 test "choosing a value on the last line starts a row" {
   var driver = Driver.new(client())

@@ -1,5 +1,7 @@
-import ./driver { Driver, down, escape, home }
+import ./driver { Driver, clear_box, down, escape, home, lines_of, squeezed }
 import ./helpers { client, pair, retiring_client, row }
+
+fn forbidden_names(plan: Plan) -> List<Text> { plan.forbidden.map(both => plan.describe(both)) }
 
 test "settings and values are typed one after another" {
   var driver = Driver.new(Plan.new())
@@ -34,13 +36,6 @@ test "d deletes, and u undoes it" {
   driver.press("U")
   expect driver.plan().settings[0].values == ["iPhone"]
 }
-
-// The lines of the screen, without borders or extra spaces.
-fn lines_of(screen: Str) -> List<Text> {
-  screen.lines().map(line => line.replace("│", " ").words().list().join(" "))
-}
-
-fn forbidden_names(plan: Plan) -> List<Text> { plan.forbidden.map(both => plan.describe(both)) }
 
 test "m lists the setting's other values, and gives the cells to the chosen one" {
   var driver = Driver.new(retiring_client())
@@ -128,11 +123,9 @@ test "the notice counts only the changed rows that have a forbidden pair, new or
 test "the successor neither passes nor is blamed for a test that it wasn't in" {
   results = each("y", "n")
   var driver = Driver.new(retiring_client(results))
-  expect lines_of(driver.press("1{down}m\r"))
-    .join(" ")
-    .contains(
-      "Replaced Pixel 7 with Pixel 8 in 1 row. 1 row has a result, and got a blank instead."
-    )
+  expect squeezed(driver.press("1{down}m\r")).contains(
+    "Replaced Pixel 7 with Pixel 8 in 1 row. 1 row has a result, and got a blank instead."
+  )
   expect driver.plan().rows[..2] == [row("_AA"), row("aBA")]
   expect driver.plan().results == retiring_client(results).results
 
@@ -150,15 +143,11 @@ test "the last line of the list can be replaced, and keys go to the list while i
   expect driver.press("m").contains("Payment has no other value")
 }
 
-const clear_box = "\x15"
-
 test "renaming a value that was tested keeps the results, and says so" {
   var driver = Driver.new(helpers.tested_client())
-  expect lines_of(driver.press("1{down}r\x7f9\r"))
-    .join(" ")
-    .contains(
-      "2 rows with a result now say Pixel 9. If that's a different value, press u and add it instead."
-    )
+  expect squeezed(driver.press("1{down}r\x7f9\r")).contains(
+    "2 rows with a result now say Pixel 9. If that's a different value, press u and add it instead."
+  )
   expect driver.plan().results == helpers.tested_client().results
   expect driver.press("{down.repeat(5)}r{clear_box}Urdu\r")
     .contains("1 row with a result now says Urdu.")

@@ -1,7 +1,7 @@
 // Presses keys at random, and checks the whole interface against a model that works by names.
 import random
 import extra/tui
-import ./driver { Driver, down, escape, home, left, right, up }
+import ./driver { Driver, down, escape, home, left, right, squeezed, up }
 import ./helpers { client }
 import ./pairs { Pair, Row }
 import ./plan { Plan, Result }
@@ -194,7 +194,7 @@ test "at 80 columns, every screen shows the whole total and the screens' names" 
 
 test "the total stays beside the screens' names when it fits" {
   var driver = Driver.new(client())
-  expect driver.press("").lines()[0].words().list().join(" ")
+  expect squeezed(driver.press("").lines()[0])
     == "1 Values 2 Forbidden 3 Tests 4 Uncovered 5 Results 0 of 15 pairs covered"
 }
 
@@ -265,9 +265,6 @@ test "whatever is edited, a pair has passed only if it was in a test as that pas
   }
 }
 
-// A notice may wrap.
-fn words_of(screen: Str) -> Text { screen.words().list().join(" ") }
-
 fn count_of(plan: Plan, given: Result) -> Int { plan.results.count(result => result == given) }
 
 test "no edit takes a result away without saying so" (seed: u64) {
@@ -276,7 +273,7 @@ test "no edit takes a result away without saying so" (seed: u64) {
   for step in 0..30 {
     before = driver.plan()
     keys = random_edit(edit rng, step)
-    shown = words_of(driver.press(keys))
+    shown = squeezed(driver.press(keys))
     if keys.starts_with("u") { continue }
     for given in Result.all {
       is_lost = count_of(driver.plan(), given) < count_of(before, given)
@@ -297,7 +294,7 @@ test "no record comes to name another value without a warning" (seed: u64) {
     typed = ["", " ", " again ", "\x15"][rng.below(4)]
     rename = "1{home}{down.repeat(rng.below(10))}r{typed}\r"
     keys = if rng.below(2) == 0 { rename } else { random_edit(edit rng, step).trim_suffix(escape) }
-    shown = words_of(driver.press(keys))
+    shown = squeezed(driver.press(keys))
     driver.press(escape)
 
     after = driver.plan()
