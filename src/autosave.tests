@@ -1,12 +1,14 @@
 // When the table is saved, and what happens when a save fails or is interrupted.
 import sim
 import server/scenarios { becomes_true, main_host, read_file, start_command }
-import ./helpers { tested_client }
+import ./driver { clear_box, down }
+import ./helpers { started_client, tested_client }
 import ./machine {
   edit_row_3, press, saved_plan, saved_settings, screen, settle, start, start_with, table_path,
   with_telugu_in_row_3,
 }
 import ./main { run_scene }
+import ./plan_file
 
 test "a change is saved within a moment, and is there after a kill" with scenarios {
   run_scene(() => {
@@ -28,6 +30,18 @@ test "an undo is saved like any other change" with scenarios {
     expect becomes_true(500ms, () => saved_settings() == ["Device"])
     app.type_text("U")
     expect becomes_true(500ms, () => saved_settings() == ["Device", "Payment"])
+  })
+}
+
+test "a new name is saved in the rows and the forbidden pairs" with scenarios {
+  run_scene(() => {
+    app = start_with(started_client())
+    settle(app, "1{down.repeat(8)}r{clear_box}BHIM\r")
+    press(app, "2", "Device=iPhone + Payment=BHIM")
+    renamed = plan_file.encode(started_client()).replace("UPI", "BHIM")
+    expect becomes_true(500ms, () => read_file(table_path) == renamed)
+    press(app, "d", "Device=iPhone + Payment=BHIM is allowed again.")
+    expect screen(app).contains(" 8 of 16 pairs covered")
   })
 }
 

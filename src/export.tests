@@ -43,6 +43,12 @@ test "a spreadsheet doesn't split a name, run it or round it" {
     == [["1", "Tab \"S9\", 5G", "'=1+1", "'1.10", "3", "", ""]]
 }
 
+test "a name that has a formula after a comma gets its ' inside" {
+  var plan = helpers.started_client()
+  plan.rename_value(pairs.Value { setting: 1, index: 1 }, "Hindi,+English")
+  expect csv_lines(plan)[2] == `"2","Pixel 7","Hindi,'+English","UPI","2","",""`
+}
+
 // This reads only the sheet, as the client would.
 test "each allowed pair is in a test that can count, or is listed, and not both" (seed: u64) {
   var rng = random.new(seed)

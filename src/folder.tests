@@ -3,7 +3,7 @@ import sim
 import tasks
 import server/scenarios { becomes_true, main_host, read_file, write_file }
 import ./driver { down, squeezed }
-import ./helpers { tested_client }
+import ./helpers { started_client, tested_client }
 import ./machine {
   edit_row_3, press, printed_table, remove_table, saved_plan, screen, settle, start, start_with,
   table_path, with_telugu_in_row_3,
@@ -69,6 +69,35 @@ test "a change from outside is no error if I've edited nothing" with scenarios {
     write_file(table_path, with_row_3_failed())
     app.type_text("q")
     expect app.wait_for_exit(1s) == 0 and read_file(table_path) == with_row_3_failed()
+  })
+}
+
+test "an edit that was undone and saved still makes a later change an error" with scenarios {
+  run_scene(() => {
+    app = start_with(started_client())
+    press(app, "{down} u", "Undone.")
+    _ = tasks.sleep(500ms)
+    outside = plan_file.encode(tested_client("y"))
+    write_file(table_path, outside)
+    _ = tasks.sleep(1s)
+    expect not app.terminal_output().contains("saved")
+
+    app.type_text("q")
+    expect app.wait_for_exit(1s) == 1 and read_file(table_path) == outside
+    expect printed_table(app) == started_client()
+  })
+}
+
+test "a folder that was deleted isn't made again, and my table is printed" with scenarios {
+  run_scene(() => {
+    app = start_with(started_client())
+    remove_table()
+    main_host().edit_disk(disk => { _ = disk.folders.swap_remove("acme") })
+    press(app, "{down} ", "Not saved")
+    app.type_text("q")
+    expect app.wait_for_exit(1s) == 1 and read_file(table_path) is none
+    expect printed_table(app).rows[1] == helpers.row("BBA")
+    main_host().edit_disk(disk => { expect not disk.folders.has("acme") })
   })
 }
 

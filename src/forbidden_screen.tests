@@ -40,3 +40,11 @@ test "typing a value's whole name chooses that value, and not a longer one" {
   var driver = Driver.new(plan)
   expect driver.press("2aiphone\rcard\r").contains("Device=iPhone + Payment=Card is forbidden.")
 }
+
+test "of two values with one name, the earlier setting's is first, and a label finds the other" {
+  var driver = Driver.new(helpers.started_client())
+  driver.press("1aOther\r\r{down}aOther\r\r")
+  expect driver.press("2aother\r").contains("Forbid Device=Other with")
+  driver.press(escape)
+  expect driver.press("alanguage=other\r").contains("Forbid Language=Other with")
+}

@@ -112,6 +112,11 @@ pub fn tested_client(results: Str = "yn") -> Plan {
   with_results(two_pixels([], ["AAA", "ABA", "CBB"]), results)
 }
 
+// The same rows, where only the first has a result, and an iPhone can't pay by UPI.
+pub fn started_client() -> Plan {
+  with_results(two_pixels(["C_A"], ["AAA", "ABA", "CBB"]), "y")
+}
+
 fn two_pixels(forbidden: [Str], rows: [Str]) -> Plan {
   settings = ["Device: Pixel 7, Pixel 8, iPhone", "Language: Telugu, Hindi", "Payment: UPI, Card"]
   written_plan(settings, forbidden, rows)

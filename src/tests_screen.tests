@@ -1,5 +1,5 @@
 import random
-import ./driver { Driver, down, escape, left, line_with, right, up }
+import ./driver { Driver, clear_box, down, escape, left, line_with, right, up }
 import ./export
 import ./helpers { client, covered_client, pair, row, stuck_client }
 
@@ -207,4 +207,36 @@ test "deleting a row says that its result went too" {
   expect driver.press("d").lines().has("Deleted row 1, and lost 3 pairs.")
   driver.press("uuu")
   expect driver.plan() == helpers.tested_client()
+}
+
+test "the rows and the cursor outlast the deletion of every setting" {
+  var driver = Driver.new(helpers.started_client())
+  expect driver.press("{right}{right}").contains("[UPI]")
+  emptied = driver.press("1ddd3")
+  expect emptied.contains(" 0 of 0 pairs covered")
+  expect emptied.contains("Press 1 to list some settings first.")
+
+  screen = driver.press("1sOS\r\r3")
+  expect line_with(screen, "│#") == "# Result OS Pairs only it covers"
+  expect line_with(screen, "│1 ") == "1 passed [·] no pairs yet"
+  expect line_with(screen, "│2 ") == "2 · no pairs yet"
+  expect line_with(screen, "│3 ") == "3 · no pairs yet"
+}
+
+test "a long name is cut in its cell but whole after r, and p opens and closes the pairs" {
+  var driver = Driver.new(helpers.started_client())
+  driver.press("1{down.repeat(3)}r{clear_box}Samsung Galaxy Tab S9 FE\r")
+  table = driver.press("3{down}{down}")
+  expect line_with(table, "│3 ").starts_with("3 [Samsung Galaxy Tab …] Hindi ")
+  expect driver.press("r").contains("Device: Samsung Galaxy Tab S9 FE")
+  expect driver.press(escape) == table
+
+  // The dialog is drawn over the table, so its lines have two more borders.
+  listed = driver.press("p").lines().filter(line => line.count("│") == 4 and line.contains("="))
+  expect listed.map(line => line.split_text("│").list()[2].trim()) == [
+    "Device=Samsung Galaxy Tab S9 FE + Language=Hindi",
+    "Device=Samsung Galaxy Tab S9 FE + Payment=Card",
+    "Language=Hindi + Payment=Card",
+  ]
+  expect driver.press("p") == table
 }

@@ -136,6 +136,16 @@ test "the successor neither passes nor is blamed for a test that it wasn't in" {
   expect driver.plan() == retiring_client(results)
 }
 
+test "one notice counts the rows that were replaced, forbidden and blanked" {
+  var driver = Driver.new(helpers.started_client())
+  expect driver.press("").contains(" 8 of 15 pairs covered")
+  screen = squeezed(driver.press("1{down}miPhone\r"))
+  expect screen.contains(
+    "Replaced Pixel 7 with iPhone in 1 row. 1 of them has a forbidden pair. 1 row has a result, and got a blank instead."
+  )
+  expect screen.contains(" 4 of 11 pairs covered")
+}
+
 test "the last line of the list can be replaced, and keys go to the list while it's open" {
   var driver = Driver.new(retiring_client())
   expect driver.press("1{down.repeat(9)}mdu3q").contains("Nothing matches.")
