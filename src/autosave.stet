@@ -1,5 +1,9 @@
 // Saves the table while it's on the screen. That takes a thread of its own, since leaving the
 // screen blocks its whole thread for as long as the terminal takes no output.
+//
+// The view offers each version of the table, and the thread saves the latest. The table is saved
+// when the Saver has saved that version. There's just one Saver, which the thread takes from the
+// Exchange when it starts and puts back when it ends. Then main takes it for the last save.
 import cores
 import io
 import tasks
@@ -7,7 +11,6 @@ import extra/term_ui as ui
 import ./document { Document }
 import ./folder { ChangedOutside, Saver, Version }
 import ./notice { problem_style }
-import ./plan { Plan }
 
 const save_interval = 250ms
 
@@ -15,67 +18,98 @@ const save_interval = 250ms
 pub const warning_changed = tasks.Notify.new()
 const exchange_changed = tasks.Notify.new()
 
-// What the two threads tell each other.
+// ## What the two threads tell each other
+
 pub type Exchange {
-  pub readonly latest: Version,
-  offered_revision: Int,
-  // These are from the last try at saving.
-  pub readonly saver: Saver,
-  tried_changes: Int = 0,
-  warning: Text? = none,
-  is_closed: Bool = false,
+  offered: Version,
+  // A save of that version has ended, whether or not it worked.
+  is_tried: Bool = true,
+  // Why the last save failed, if it did.
+  problem: Text? = none,
+  has_screen_closed: Bool = false,
+  // This is none while someone has taken it.
+  saver: Saver?,
 }
 
-pub locked port Autosave = Exchange { offer, report, close, current }
+pub locked port Autosave = Exchange {
+  offer,
+  latest,
+  report,
+  has_tried_latest,
+  warning,
+  close,
+  is_closed,
+  take_saver,
+  put_back_saver,
+}
 
 // The document has to be the one that was just loaded.
 pub fn Exchange.new(take saver: Saver, document: Document) -> Exchange {
-  latest = Version { plan: document.plan, changes: 0 }
-  Exchange { latest, offered_revision: document.revision, saver }
+  Exchange { offered: version_of(document), saver }
 }
 
-// It counts the changes itself, since a revision is used again after a panic has taken a key back.
-fn Exchange.offer(edit self, take plan: Frozen<Plan>, revision: Int) {
-  if revision == @offered_revision { return }
+fn version_of(document: Document) -> Version {
+  Version { plan: document.plan, revision: document.revision }
+}
+
+fn Exchange.offer(edit self, take version: Version) {
+  if version.revision == @offered.revision { return }
 
   // A thread that's already behind will look again by itself, and waking it would slow a held key.
-  if @has_tried_latest() { exchange_changed.wake_all() }
-  @offered_revision = revision
-  @latest = Version { plan, changes: @latest.changes + 1 }
+  if @is_tried { exchange_changed.wake_all() }
+  (@offered, @is_tried) = (version, false)
 }
 
-fn Exchange.has_tried_latest(self) -> Bool { @tried_changes == @latest.changes }
+fn Exchange.latest(self) -> Version { @offered }
 
-fn Exchange.report(edit self, take saver: Saver, changes: Int, take warning: Text?) {
-  if warning != @warning { warning_changed.wake_all() }
-  (@saver, @tried_changes, @warning) = (saver, changes, warning)
+// Says how the save of this revision went. A later one may have been offered meanwhile.
+fn Exchange.report(edit self, revision: Int, take problem: Text?) {
+  if problem != @problem { warning_changed.wake_all() }
+  (@is_tried, @problem) = (revision == @offered.revision, problem)
   exchange_changed.wake_all()
 }
+
+fn Exchange.has_tried_latest(self) -> Bool { @is_tried }
+fn Exchange.warning(self) -> Text? { @problem }
 
 fn Exchange.close(edit self) {
-  @is_closed = true
+  @has_screen_closed = true
   exchange_changed.wake_all()
 }
 
-fn Exchange.current(self) -> Exchange { self }
+fn Exchange.is_closed(self) -> Bool { @has_screen_closed }
 
-fn wait_until(timeout: Duration = forever, test: nonblocking fn(Exchange) -> Bool) {
-  _ = exchange_changed.wait_until(timeout, () => test(Autosave.current()))
+fn Exchange.take_saver(edit self) -> Saver? { @saver.take() }
+fn Exchange.put_back_saver(edit self, take saver: Saver) { @saver = saver }
+
+// ## The screen's thread
+
+// The view calls this on every pass, once it has handled the key.
+pub fn hand_over(edit document: Document) {
+  document.skip_past(Autosave.latest().revision)
+  Autosave.offer(version_of(document))
 }
 
-// The view calls this last, to hand over its table and to show why that isn't saved.
-pub fn show(document: Document) {
-  Autosave.offer(document.plan, document.revision)
+// Ctrl-Z stops both threads, so this holds that key back until the save has been tried.
+pub fn save_before_suspending() {
   ui.intercept_keys(event => {
-    // Ctrl-Z stops both threads, so the save has to come first.
-    if event is :key(:char('z'), :ctrl) { wait_until(test: now => now.has_tried_latest()) }
+    if event is :key(:char('z'), :ctrl) {
+      _ = exchange_changed.wait_until(forever, () => Autosave.has_tried_latest())
+    }
+
     false
   })
-
-  if Autosave.current().warning is some(warning) { ui.text(warning, style: problem_style) }
 }
 
-locked port Threads = cores.Crew<Saver>
+pub fn show_warning() {
+  if Autosave.warning() is some(warning) { ui.text(warning, style: problem_style) }
+}
+
+// ## The thread that saves
+
+type Job = keep_saving
+
+locked port Threads = cores.Crew<Job>
 
 pub data NoThread {}
 
@@ -85,44 +119,52 @@ pub NoThread is Shown {
 
 // Keeps the table in the folder at `path` saved for as long as `screen` runs.
 pub fn during(path: Path, screen: concurrent fn() -> ui.Ending) -> ui.Ending {
-  with Threads = cores.Crew<Saver>.new(1) {
+  with Threads = cores.Crew<Job>.new(1) {
     cores.with_threads(
       Threads,
       () => {
-        if not Threads.start(Autosave.current().saver) { fail NoThread {} }
+        if not Threads.start(:keep_saving) { fail NoThread {} }
         ending = screen()
         Autosave.close()
         ending
       },
-      (take saver) => keep_saving(path, saver),
+      (take _job) => keep_saving(path),
     )
   }
 }
 
 // After a failure the tester can go on working, and the save is tried again.
-fn keep_saving(path: Path, take saver: Saver) {
+fn keep_saving(path: Path) {
+  var saver = Autosave.take_saver() else panic("only one thread saves")
   loop {
-    wait_until(test: now => now.is_closed or saver.is_behind(now.latest))
-    if Autosave.current().is_closed or tasks.is_canceled() { break }
+    _ = exchange_changed.wait_until(forever, () => {
+      Autosave.is_closed() or not saver.has_saved(Autosave.latest())
+    })
 
-    version = Autosave.current().latest
-    var warning: Text? = none
-    saver.save_changes(path, version) catch e {
-      warning = match e {
-        ChangedOutside(_) => "Not saved: {e}. Moving it away lets your table be saved."
-        io.Error(_) => "Not saved: {e}"
-      }
-    }
+    if Autosave.is_closed() or tasks.is_canceled() { break }
 
-    Autosave.report(saver, version.changes, warning)
-    wait_until(save_interval, now => now.is_closed)
+    version = Autosave.latest()
+    Autosave.report(version.revision, try_to_save(edit saver, path, version))
+    _ = exchange_changed.wait_until(save_interval, () => Autosave.is_closed())
   }
 
   // After a signal, the program may be killed while it waits to leave the screen. If it does leave,
   // main tries this again, and reports a failure.
   if tasks.is_canceled() {
-    version = Autosave.current().latest
-    as_cleanup(() => saver.finish(path, version)) catch _ {}
-    Autosave.report(saver, version.changes, none)
+    as_cleanup(() => saver.finish(path, Autosave.latest())) catch _ {}
   }
+
+  Autosave.put_back_saver(saver)
+}
+
+// Returns the warning to show if it fails.
+fn try_to_save(edit saver: Saver, path: Path, version: Version) -> Text? {
+  saver.save_changes(path, version) catch e {
+    return match e {
+      ChangedOutside(_) => "Not saved: {e}. Moving it away lets your table be saved."
+      io.Error(_) => "Not saved: {e}"
+    }
+  }
+
+  none
 }

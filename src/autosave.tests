@@ -120,3 +120,20 @@ test "a key or a signal at any point of a save loses no change" with scenarios {
     expect operation > 10
   })
 }
+
+test "a change after a panic has taken a key back doesn't pass for the one that was saved" {
+  var document = Document.new(tested_client())
+  with Autosave = Exchange.new(Saver.new(none), document) {
+    var taken_back = copy document
+    taken_back.change((edit plan) => plan.remove_row(0))
+    hand_over(edit taken_back)
+    var seen: List<Int> = [0, Autosave.latest().revision]
+
+    for _ in 0..2 {
+      hand_over(edit document)
+      expect Autosave.latest().plan == document.plan and not seen.has(Autosave.latest().revision)
+      seen.push(Autosave.latest().revision)
+      document.change((edit plan) => plan.add_row())
+    }
+  }
+}

@@ -6,7 +6,7 @@ import ./report { Report }
 pub type Document {
   pub readonly plan: Frozen<Plan>,
   pub readonly report: Frozen<Report>,
-  // This goes up whenever the plan changes.
+  // This is 0 for the plan that was loaded, and goes up at every change, undo and redo.
   pub readonly revision: Int = 0,
   past: List<Frozen<Plan>> = [],
   future: List<Frozen<Plan>> = [],
@@ -14,7 +14,7 @@ pub type Document {
   // The report is never out of date.
   claim identical(@report.value, Report.of(@plan.value))
 
-  // Autosave goes by the revision, so no plan may come under a number that another one had.
+  // Saving goes by the revision, so no plan may come under a number that another one had.
   claim every method {
     @revision > old @revision or (@revision == old @revision and identical(@plan, old @plan))
   }
@@ -68,6 +68,19 @@ pub fn Document.redo(edit self) -> Bool {
   @past.push(@plan)
   @show(later)
   true
+}
+
+// After a panic, term_ui puts back the document from before that key, with its older revision. Its
+// next change would then reuse a number, so this moves it past the highest that has been used.
+pub fn Document.skip_past(edit self, used_revision: Int) {
+  claim identical(self, Document { ..old self, revision: @revision })
+  claim if old @revision < used_revision {
+    @revision > used_revision
+  } else {
+    @revision == old @revision
+  }
+
+  if @revision < used_revision { @revision = used_revision + 1 }
 }
 
 fn Document.show(edit self, take plan: Frozen<Plan>) {

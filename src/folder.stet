@@ -44,12 +44,16 @@ pub ChangedOutside is Shown {
   fn text(self) -> LogLine { "table.json was changed outside the program" }
 }
 
-// A table, and how many changes have been made since it was loaded.
-pub data Version { plan: Frozen<Plan>, changes: Int }
+// A table, and its document's revision.
+pub data Version { plan: Frozen<Plan>, revision: Int }
 
-// Knows which version of the table the folder holds, and in which bytes.
-pub type Saver {
-  saved_changes: Int = 0,
+// An edit that was undone still counts.
+fn Version.is_edited(self) -> Bool { @revision != 0 }
+
+// Knows which version of the table the folder holds, and in which bytes. It can't be copied, so
+// whoever has it has the current one.
+pub unique type Saver {
+  saved_revision: Int = 0,
   // What table.json held when it was last read or written.
   known: Frozen<List<u8>?>,
   // A save that failed may still have put these in the file.
@@ -59,29 +63,31 @@ pub type Saver {
 // `contents` has to be what was just loaded from the folder.
 pub fn Saver.new(take contents: List<u8>?) -> Saver { Saver { known: Frozen.of(contents) } }
 
-pub fn Saver.is_behind(self, version: Version) -> Bool { @saved_changes != version.changes }
+pub fn Saver.has_saved(self, version: Version) -> Bool { @saved_revision == version.revision }
 
 pub fn Saver.save_changes(edit self, folder: Path, version: Version) {
   // A change never counts as saved unless it was.
-  claim @saved_changes == old @saved_changes or Saver.save returned _
-  claim if succeeds { @saved_changes == version.changes }
+  claim @saved_revision == old @saved_revision or Saver.save returned _
+  claim if succeeds { @saved_revision == version.revision }
 
-  if @is_behind(version) { @save(folder, version) }
+  if not @has_saved(version) { @save(folder, version) }
 }
 
 // Like `save_changes`, but it doesn't take for granted that the file still holds the last save.
 pub fn Saver.finish(edit self, folder: Path, version: Version) {
-  claim if succeeds and version.changes != 0 {
+  claim if succeeds and version.revision != 0 {
     Saver.save returned _
-      or (old @saved_changes == version.changes
+      or (old @saved_revision == version.revision
         and any file_changes.snapshot(_, _) returned found { found.bytes == old @known.value })
   }
 
   path: Path = "{folder}/{table_name}"
-  needs_save = if version.changes == 0 {
-    @known.value is not none and not io.exists(path)
+  needs_save = if version.is_edited() {
+    not @has_saved(version) or file_changes.snapshot(path).bytes != @known.value
   } else {
-    @is_behind(version) or file_changes.snapshot(path).bytes != @known.value
+    // A tester who only looked has no work to lose, so a change from outside is no error, and a
+    // save would report it as one. All that's left is to bring back a file that was deleted.
+    @known.value is not none and not io.exists(path)
   }
 
   if needs_save { @save(folder, version) }
@@ -93,9 +99,9 @@ spec fn is_file_of(contents: List<u8>?, version: Version) -> Bool {
 
 fn Saver.save(edit self, folder: Path, version: Version) {
   claim if succeeds {
-    Snapshot.replace_if_unchanged returned _ and @saved_changes == version.changes
+    Snapshot.replace_if_unchanged returned _ and @saved_revision == version.revision
   } else {
-    @saved_changes == old @saved_changes
+    @saved_revision == old @saved_revision
   }
 
   // It writes this table, and only in place of nothing or of bytes that the program read or wrote.
@@ -126,5 +132,5 @@ fn Saver.save(edit self, folder: Path, version: Version) {
   }
 
   @known = @attempted
-  @saved_changes = version.changes
+  @saved_revision = version.revision
 }

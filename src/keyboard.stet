@@ -2,6 +2,10 @@
 // as two presses of Esc, which would close a box.
 import screen_io { ScreenIo }
 
+// Alt-Esc as kitty's keyboard protocol spells it, which term_ui reads as one key: Esc and "[", the
+// key's code (27 is Esc), its modifiers (1, plus 2 for Alt), and "u" to end it.
+const alt_escape = "\x1b[27;3u"
+
 // Wraps the terminal, and respells Alt-Esc in a way that term_ui knows.
 pub data WithAltEscape {}
 
@@ -22,5 +26,5 @@ pub WithAltEscape is ScreenIo {
 // Some terminals begin Alt with an arrow by two Escs as well, so nothing may follow them.
 fn respell(take bytes: List<u8>) -> List<u8> {
   earlier = bytes.strip_suffix("\x1b\x1b") else return bytes
-  concat([earlier, "\x1b[27;3u"])
+  concat([earlier, alt_escape])
 }

@@ -50,7 +50,9 @@ fn show(path: Path, edit app: App) {
     is_stopping
   })
 
-  autosave.show(app.document)
+  autosave.hand_over(edit app.document)
+  autosave.save_before_suspending()
+  autosave.show_warning()
 }
 
 // Takes over the terminal, runs the view until it ends, and then puts the terminal back.
@@ -96,13 +98,14 @@ fn run(path: Path) -> ui.Ending {
   }
 
   app = App.new(loaded.plan)
-  (ending, last) = with Autosave = Exchange.new(Saver.new(loaded.contents), app.document) {
-    (run_on_screen(path, app), Autosave.current())
+  exchange = Exchange.new(Saver.new(loaded.contents), app.document)
+  (ending, latest, returned) = with Autosave = take exchange {
+    (run_on_screen(path, app), Autosave.latest(), Autosave.take_saver())
   }
 
-  var saver = copy last.saver
-  saver.finish(path, last.latest) catch e {
-    Console.print(plan_file.encode(last.latest.plan.value))
+  var saver = take returned else panic("the thread that saves has ended")
+  saver.finish(path, latest) catch e {
+    Console.print(plan_file.encode(latest.plan.value))
     fail Failure { message: "can't save {folder.table_name}, so it's printed above: {e}" }
   }
 
