@@ -1,6 +1,6 @@
 // Which pairs the rows cover, and which of those depend on a single row.
-import ./pairs { Pair, Row, Value, holds }
-import ./rules { Rules }
+import ./pairs { Pair, Row, holds }
+import ./rules { Rules, is_allowed_pair }
 import ./verdict { Verdict, is_fair_verdict }
 
 pub spec fn earns(row: Row, rules: Rules, pair: Pair) -> Bool {
@@ -88,17 +88,12 @@ pub proof fn redundant_rows_can_be_deleted(rows: [Row], rules: Rules, at: Size) 
   }
 }
 
-// Returns the pairs of these values that aren't forbidden and aren't covered yet.
-pub fn Coverage.uncovered(self, values: [Value], forbidden: Set<Pair>) -> Set<Pair> {
+// Returns the pairs that are allowed and aren't covered yet.
+pub fn Coverage.uncovered(self, rules: Rules) -> Set<Pair> {
   claim every pair: Pair {
-    result.has(pair)
-      == (values.has(pair.first)
-        and values.has(pair.second)
-        and not forbidden.has(pair)
-        and not @covered.has(pair))
+    result.has(pair) == (is_allowed_pair(pair, rules) and not @covered.has(pair))
   }
 
-  Set.of(
-    pairs.pairs_among(values).filter(pair => not forbidden.has(pair) and not @covered.has(pair))
-  )
+  all = pairs.pairs_among(rules.values())
+  Set.of(all.filter(pair => not rules.forbidden.has(pair) and not @covered.has(pair)))
 }

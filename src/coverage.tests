@@ -34,11 +34,9 @@ test "either of two equal rows is redundant, until the other is deleted" {
 }
 
 test "forbidden pairs aren't waiting to be covered" {
-  values = pairs.values_in(row("AA")) + pairs.values_in(row("BB"))
-  forbidden = pair_set(["BB"])
-  rules = Rules { sizes: [2, 2], forbidden }
-  expect measure([row("AA")], rules).uncovered(values, forbidden) == pair_set(["AB", "BA"])
-  expect measure([], rules).uncovered([], forbidden).is_empty()
+  rules = Rules { sizes: [2, 2], forbidden: pair_set(["BB"]) }
+  expect measure([row("AA")], rules).uncovered(rules) == pair_set(["AB", "BA"])
+  expect measure([], rules).uncovered(Rules { ..rules, sizes: [] }).is_empty()
 }
 
 // The fewer values a row has, the harder the search, so these rows fall on both sides of its limit.
@@ -56,5 +54,5 @@ test "when the search gives up on some rows, no row changes what another earns" 
   expect rest.verdicts.reversed() == all.verdicts[..at] + all.verdicts[at + 1..]
   expect rest.covered == all.covered.difference(all.only_in[at])
   expect all.is_redundant(at) == (rest.covered == all.covered)
-  expect all.covered.all(both => both.second != Value { setting: 12, index: 11 })
+  expect all.covered.all(both => both.second != pairs.Value { setting: 12, index: 11 })
 }

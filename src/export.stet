@@ -2,12 +2,11 @@
 // result, the covered pairs that haven't passed.
 import csv
 import ./coverage { is_covered, is_lost_without }
-import ./fill
 import ./findings { is_passed, is_suspect }
 import ./pairs { Pair, is_allowed }
 import ./plan { Plan, exists_in, name_in }
-import ./report { Report, RowReport, Status }
-import ./rules { can_be_completed, can_be_tested, is_whole_test }
+import ./report { Report, RowReport, Status, is_uncovered }
+import ./rules { can_be_completed, can_be_tested, is_allowed_pair, is_whole_test }
 
 // Without this, Excel garbles names that aren't ASCII.
 const byte_order_mark = "\u{feff}"
@@ -112,7 +111,7 @@ spec fn lists_the_unpassed_pairs(lines: [List<Text>], plan: Plan) -> Bool {
     and names_no_pair_twice(lines, plan)
 }
 
-spec fn is_listed(pair: Pair, lines: [List<Text>], plan: Plan) -> Bool {
+spec fn has_line_for(pair: Pair, lines: [List<Text>], plan: Plan) -> Bool {
   any at in 1..lines.size { names_pair(lines[at], pair, plan) }
 }
 
@@ -124,13 +123,6 @@ spec fn names_no_pair_twice(lines: [List<Text>], plan: Plan) -> Bool {
       }
     }
   }
-}
-
-spec fn is_uncovered(pair: Pair, plan: Plan) -> Bool {
-  exists_in(plan.settings, pair.first)
-    and exists_in(plan.settings, pair.second)
-    and not plan.forbidden.has(pair)
-    and not is_covered(plan.rows, plan.rules(), pair)
 }
 
 spec fn is_unpassed(pair: Pair, plan: Plan) -> Bool {
@@ -189,10 +181,9 @@ spec fn marks_every_impossible_pair(lines: [List<Text>], plan: Plan) -> Bool {
 // The lists leave out no pair that's neither forbidden nor passed, and have none twice.
 pub proof fn unpassed_pairs_are_listed_once(gaps: Table, rest: Table, plan: Plan, pair: Pair) {
   require lists_the_uncovered_pairs(gaps.lines, plan) and lists_the_unpassed_pairs(rest.lines, plan)
-  require exists_in(plan.settings, pair.first) and exists_in(plan.settings, pair.second)
-  require not plan.forbidden.has(pair) and not is_passed(pair, plan)
+  require is_allowed_pair(pair, plan.rules()) and not is_passed(pair, plan)
 
-  claim is_listed(pair, gaps.lines, plan) != is_listed(pair, rest.lines, plan)
+  claim has_line_for(pair, gaps.lines, plan) != has_line_for(pair, rest.lines, plan)
   claim names_no_pair_twice(gaps.lines, plan) and names_no_pair_twice(rest.lines, plan)
 }
 
@@ -285,7 +276,7 @@ fn row_note(plan: Plan, at: Size, status: Status) -> Text {
   claim if status is :dead_end { result == "can't be completed" }
   claim if status is :not_checked { result == "not checked" }
 
-  is_partial = fill.has_fillable_blank(plan.rows[at], plan.rules().sizes)
+  is_partial = plan.rules().has_fillable_blank(plan.rows[at])
   match status {
     :forbidden(pair) => "forbidden: {plan.describe(pair)}"
     :dead_end => "can't be completed"

@@ -1,6 +1,8 @@
 // Fills a row's blank cells greedily, with the values that cover the most new pairs.
 import ./pairs { Cell, Pair, Row, Value, holds, holds_value, is_allowed }
-import ./rules { Rules, Search, can_be_completed, holds_all, is_whole_test, keeps_values }
+import ./rules {
+  Rules, Search, can_be_completed, holds_all, is_complete, is_whole_test, keeps_values,
+}
 
 // Under a second of searching.
 const max_steps = 50_000_000
@@ -14,10 +16,6 @@ pub spec fn only_fills_blanks(before: [Cell], after: [Cell], sizes: [Size]) -> B
   after.size == before.size and before.size == sizes.size and every at in 0..before.size {
     after[at] == before[at] or (before[at] is :blank and after[at] is :filled(n) and n < sizes[at])
   }
-}
-
-pub spec fn is_complete(row: [Cell], sizes: [Size]) -> Bool {
-  row.size == sizes.size and every at in 0..row.size { row[at] is not :blank or sizes[at] == 0 }
 }
 
 // Some way to fill the row's blanks gives a whole test that has this pair.
@@ -82,7 +80,7 @@ fn fill_greedily(row: Row, rules: Rules, wanted: Set<Pair>, edit search: Search)
   }
 
   var filled = copy row, candidates = candidates_for(row, rules, wanted)
-  while has_fillable_blank(filled, rules.sizes) {
+  while rules.has_fillable_blank(filled) {
     // The scores only order the candidates, so no change to them can break this.
     invariant only_fills_blanks(row, filled, rules.sizes) and is_allowed(filled, rules.forbidden)
 
@@ -96,18 +94,6 @@ fn fill_greedily(row: Row, rules: Rules, wanted: Set<Pair>, edit search: Search)
   }
 
   filled
-}
-
-pub fn has_fillable_blank(row: Row, sizes: [Size]) -> Bool {
-  proved require row.size == sizes.size
-
-  claim result == not is_complete(row, sizes)
-
-  for setting, cell in row {
-    if cell is :blank and sizes[setting] > 0 { return true }
-  }
-
-  false
 }
 
 fn candidates_for(row: Row, rules: Rules, wanted: Set<Pair>) -> List<Candidate> {

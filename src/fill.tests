@@ -8,7 +8,7 @@ fn free(sizes: [Size]) -> Rules { Rules { sizes, forbidden: Set() } }
 fn suite_size(rules: Rules) -> Size {
   var rows = List<Row>()
   loop {
-    wanted = coverage.measure(rows, rules).uncovered(rules.values(), rules.forbidden)
+    wanted = coverage.measure(rows, rules).uncovered(rules)
     if wanted.is_empty() { return rows.size }
     rows.push(complete(pairs.blank_row(rules.sizes.size), rules, wanted))
   }

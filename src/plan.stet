@@ -415,7 +415,7 @@ pub fn Plan.mark(edit self, at: Size, given: Result) {
   claim @results == if succeeds { (old @results).with_item_at(at, given) } else { old @results }
 
   if pairs.forbidden_pair_in(@rows[at], @forbidden) is some(pair) { fail NotWhole.forbidden(pair) }
-  if fill.has_fillable_blank(@rows[at], @rules().sizes) { fail NotWhole.partial }
+  if @rules().has_fillable_blank(@rows[at]) { fail NotWhole.partial }
   @results[at] = given
 }
 
@@ -493,7 +493,7 @@ pub fn Plan.fill_row(edit self, at: Size) {
   }
 
   current = @rules()
-  wanted = coverage.measure(@rows, current).uncovered(current.values(), @forbidden)
+  wanted = coverage.measure(@rows, current).uncovered(current)
   @rows[at] = fill.complete(@rows[at], current, wanted)
 }
 

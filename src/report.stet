@@ -1,6 +1,6 @@
 // What the screen and the export say about a plan.
 import ./coverage { Coverage, is_covered, is_lost_without, without }
-import ./findings { Findings, are_the_failures, is_passed, is_suspect }
+import ./findings { Findings, are_the_failures, are_the_verdicts, is_passed, is_suspect }
 import ./pairs { Pair, holds, is_allowed }
 import ./plan { Plan, exists_in }
 import ./rules {
@@ -41,12 +41,11 @@ pub spec fn are_the_covered_pairs(all: Set<Pair>, plan: Plan) -> Bool {
 }
 
 pub spec fn are_the_allowed_pairs(all: Set<Pair>, plan: Plan) -> Bool {
-  every pair: Pair {
-    all.has(pair)
-      == (exists_in(plan.settings, pair.first)
-        and exists_in(plan.settings, pair.second)
-        and not plan.forbidden.has(pair))
-  }
+  every pair: Pair { all.has(pair) == is_allowed_pair(pair, plan.rules()) }
+}
+
+pub spec fn is_uncovered(pair: Pair, plan: Plan) -> Bool {
+  is_allowed_pair(pair, plan.rules()) and not is_covered(plan.rows, plan.rules(), pair)
 }
 
 pub fn Report.of(plan: Plan) -> Report {
@@ -96,13 +95,7 @@ pub fn Report.of(plan: Plan) -> Report {
   }
 
   // No pair that's left to test is missing from the list, and no other pair is in it.
-  claim every pair: Pair {
-    result.uncovered.has(pair)
-      == (plan.has_value(pair.first)
-        and plan.has_value(pair.second)
-        and not plan.forbidden.has(pair)
-        and not is_covered(plan.rows, plan.rules(), pair))
-  }
+  claim every pair: Pair { result.uncovered.has(pair) == is_uncovered(pair, plan) }
 
   // No test that could be run has a pair that's called impossible, so nobody skips one in error.
   claim every pair in result.impossible {
@@ -152,7 +145,7 @@ pub fn Report.of(plan: Plan) -> Report {
 
   current = plan.rules()
   measured = coverage.measure(plan.rows, current)
-  uncovered = measured.uncovered(current.values(), plan.forbidden)
+  uncovered = measured.uncovered(current)
   obstacles = find_obstacles(uncovered, current)
   found = Findings.of(plan, measured.verdicts)
   rows = List.filled_by(plan.rows.size, at => RowReport {
@@ -215,7 +208,7 @@ pub proof fn finished_leaves_nothing(plan: Plan, pair: Pair) {
 
 // The two numbers are never equal while a pair is left to test.
 pub proof fn full_count_leaves_nothing(plan: Plan, pair: Pair) {
-  require is_allowed_pair(pair, plan.rules()) and not is_covered(plan.rows, plan.rules(), pair)
+  require is_uncovered(pair, plan)
 
   claim if Report.of(plan) returns report { report.covered_count < report.pair_count() }
 }

@@ -10,6 +10,11 @@ pub data Rules {
   forbidden: Set<Pair>,
 }
 
+// The value exists, under settings that have this many values each.
+pub spec fn is_in_range(value: Value, sizes: [Size]) -> Bool {
+  value.setting < sizes.size and value.index < sizes[value.setting]
+}
+
 // A test that could be run: each setting that has values has one of them, and no pair is forbidden.
 pub spec fn is_whole_test(row: [Cell], rules: Rules) -> Bool {
   row.size == rules.sizes.size and is_allowed(row, rules.forbidden) and every at in 0..row.size {
@@ -18,6 +23,11 @@ pub spec fn is_whole_test(row: [Cell], rules: Rules) -> Bool {
       :typed(index) | :filled(index) => index < rules.sizes[at]
     }
   }
+}
+
+// Each setting that has values has one in the row.
+pub spec fn is_complete(row: [Cell], sizes: [Size]) -> Bool {
+  row.size == sizes.size and every at in 0..row.size { row[at] is not :blank or sizes[at] == 0 }
 }
 
 // `after` has each value that `before` has.
@@ -50,20 +60,21 @@ pub spec fn go_together(values: [Value], forbidden: Set<Pair>) -> Bool {
 // The values exist, no setting has two of them, and they make no forbidden pair.
 pub spec fn is_partial_test(values: [Value], rules: Rules) -> Bool {
   go_together(values, rules.forbidden) and every a in values {
-    is_listed(a, rules.sizes) and every b in values { a.setting != b.setting or a == b }
+    is_in_range(a, rules.sizes) and every b in values { a.setting != b.setting or a == b }
   }
 }
 
 // The row's values exist, and make no forbidden pair.
 pub spec fn is_partial_row(row: [Cell], rules: Rules) -> Bool {
   is_allowed(row, rules.forbidden) and every value: Value {
-    if holds_value(row, value) { is_listed(value, rules.sizes) }
+    if holds_value(row, value) { is_in_range(value, rules.sizes) }
   }
 }
 
+// Both values exist, and the pair isn't forbidden. These are the pairs that the tests aim to cover.
 pub spec fn is_allowed_pair(pair: Pair, rules: Rules) -> Bool {
-  is_listed(pair.first, rules.sizes)
-    and is_listed(pair.second, rules.sizes)
+  is_in_range(pair.first, rules.sizes)
+    and is_in_range(pair.second, rules.sizes)
     and not rules.forbidden.has(pair)
 }
 
@@ -71,19 +82,15 @@ pub fn Rules.values_of(self, setting: Size) -> List<Value> {
   List.filled_by(@sizes[setting], index => Value { setting, index })
 }
 
-pub spec fn is_listed(value: Value, sizes: [Size]) -> Bool {
-  value.setting < sizes.size and value.index < sizes[value.setting]
-}
-
 pub fn Rules.values(self) -> List<Value> {
-  claim every value: Value { result.has(value) == is_listed(value, @sizes) }
+  claim every value: Value { result.has(value) == is_in_range(value, @sizes) }
 
   var values = List<Value>()
   for setting, size in @sizes {
     for index in 0..size {
       invariant every value: Value {
         values.has(value)
-          == ((value.setting < setting and is_listed(value, @sizes))
+          == ((value.setting < setting and is_in_range(value, @sizes))
             or (value.setting == setting and value.index < index))
       }
 
@@ -95,6 +102,18 @@ pub fn Rules.values(self) -> List<Value> {
 }
 
 pub fn Rules.forbids(self, a: Value, b: Value) -> Bool { pairs.has_both(@forbidden, a, b) }
+
+pub fn Rules.has_fillable_blank(self, row: Row) -> Bool {
+  proved require row.size == @sizes.size
+
+  claim result == not is_complete(row, @sizes)
+
+  for setting, cell in row {
+    if cell is :blank and @sizes[setting] > 0 { return true }
+  }
+
+  false
+}
 
 // Forbidden pairs can pose any graph-coloring problem, so a search that had no limit could freeze
 // the screen for years. This says that it stopped without an answer.

@@ -1,7 +1,8 @@
 // Whether a row could be run, which decides whether it earns coverage.
-import ./fill
 import ./pairs { Pair, Row, Value, holds_value, is_allowed }
-import ./rules { OutOfSteps, Rules, Search, can_be_completed, is_partial_row, is_whole_test }
+import ./rules {
+  OutOfSteps, Rules, Search, can_be_completed, is_complete, is_partial_row, is_whole_test,
+}
 
 part proofs/verdict
 
@@ -41,7 +42,7 @@ fn judge(row: Row, unused: Search) -> Verdict {
 
   rules = unused.rules
   if pairs.forbidden_pair_in(row, rules.forbidden) is some(pair) { return :forbidden(pair) }
-  if row.size == rules.sizes.size and not fill.has_fillable_blank(row, rules.sizes) {
+  if row.size == rules.sizes.size and not rules.has_fillable_blank(row) {
     proof full_rows_are_whole(row, rules)
     return :runnable
   }

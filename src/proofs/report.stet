@@ -11,8 +11,7 @@ proof fn runnable_rows_can_be_completed(plan: Plan, verdicts: [Verdict]) {
 }
 
 proof fn covered_pairs_can_be_run(plan: Plan, verdicts: [Verdict]) {
-  require verdicts.size == plan.rows.size
-  require every at, row in plan.rows { verdicts[at] == Verdict.of(row, plan.rules()) }
+  require are_the_verdicts(verdicts, plan)
   require every at, row in plan.rows { is_fair_verdict(verdicts[at], row, plan.rules()) }
 
   claim every pair: Pair {
@@ -25,13 +24,7 @@ proof fn covered_pairs_can_be_run(plan: Plan, verdicts: [Verdict]) {
 proof fn counts_are_exact(plan: Plan, measured: Set<Pair>, uncovered: Set<Pair>) {
   require are_the_covered_pairs(measured, plan)
   require every pair in plan.forbidden { not measured.has(pair) }
-  require every pair: Pair {
-    uncovered.has(pair)
-      == (exists_in(plan.settings, pair.first)
-        and exists_in(plan.settings, pair.second)
-        and not plan.forbidden.has(pair)
-        and not measured.has(pair))
-  }
+  require every pair: Pair { uncovered.has(pair) == is_uncovered(pair, plan) }
 
   claim every covered: Set<Pair> {
     if are_the_covered_pairs(covered, plan) { measured.size == covered.size }
@@ -44,9 +37,7 @@ proof fn counts_are_exact(plan: Plan, measured: Set<Pair>, uncovered: Set<Pair>)
   }
 
   // The plan is well formed, so no row covers a pair that the total leaves out.
-  prove every pair in measured {
-    exists_in(plan.settings, pair.first) and exists_in(plan.settings, pair.second)
-  }
+  prove every pair in measured { is_allowed_pair(pair, plan.rules()) }
 }
 
 proof fn set_sizes_add_up(a: Set<Pair>, b: Set<Pair>, whole: Set<Pair>) {

@@ -135,7 +135,7 @@ spec fn cell_for(setting: Int, values: [Value], rules: Rules) -> Cell {
 // Values that go together, and leave only settings that have a free value, make a whole test.
 proof fn picks_make_a_test(chosen: [Value], picks: [Value], rules: Rules) {
   require is_partial_test(chosen, rules) and go_together(chosen + picks, rules.forbidden)
-  require every pick in picks { is_listed(pick, rules.sizes) }
+  require every pick in picks { is_in_range(pick, rules.sizes) }
   require every setting, size in rules.sizes {
     size == 0
       or (any value in chosen + picks { value.setting == setting })

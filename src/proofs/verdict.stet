@@ -3,7 +3,7 @@ part of verdict
 
 // A row with nothing left to fill is its own completion.
 proof fn full_rows_are_whole(row: Row, rules: Rules) {
-  require fill.is_complete(row, rules.sizes)
+  require is_complete(row, rules.sizes)
 
   claim if is_partial_row(row, rules) { can_be_completed(row, rules) }
 
