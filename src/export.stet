@@ -219,8 +219,7 @@ fn test_lines(plan: Plan, current: Report) -> List<List<Text>> {
   proved require current.rows.size == plan.rows.size
   proved require every at, row in current.rows { is_fair_status(row.status, plan, at) }
   proved require every at, row in current.rows {
-    row.status is :forbidden(_) | :dead_end | :not_checked
-      or can_be_completed(plan.rows[at], plan.rules())
+    row.status is :no_coverage(_) or can_be_completed(plan.rows[at], plan.rules())
   }
 
   claim lists_the_tests(result, plan) and marks_every_dead_end(result, plan)
@@ -240,8 +239,8 @@ fn test_line(plan: Plan, at: Size, reported: RowReport) -> List<Text> {
   proved require is_fair_status(reported.status, plan, at)
 
   claim shows_test(result, plan, at)
-  claim if reported.status is :dead_end { has_note(result, "can't be completed") }
-  claim if reported.status is :not_checked { has_note(result, "not checked") }
+  claim if reported.status is :no_coverage(:dead_end) { has_note(result, "can't be completed") }
+  claim if reported.status is :no_coverage(:not_checked) { has_note(result, "not checked") }
 
   row = plan.rows[at]
   var line: List<Text> = ["{at + 1}"]
@@ -261,9 +260,9 @@ fn test_line(plan: Plan, at: Size, reported: RowReport) -> List<Text> {
 
 spec fn is_fair_status(status: Status, plan: Plan, at: Int) -> Bool {
   0 <= at < plan.rows.size
-    and (status is :forbidden(_)) == not is_allowed(plan.rows[at], plan.forbidden)
-    and (status is not :dead_end or not can_be_completed(plan.rows[at], plan.rules()))
-    and (status is not :not_checked or not is_whole_test(plan.rows[at], plan.rules()))
+    and (status is :no_coverage(:forbidden(_))) == not is_allowed(plan.rows[at], plan.forbidden)
+    and (status is not :no_coverage(:dead_end) or not can_be_completed(plan.rows[at], plan.rules()))
+    and (status is not :no_coverage(:not_checked) or not is_whole_test(plan.rows[at], plan.rules()))
     and if status is :redundant {
       every pair: Pair { not is_lost_without(plan.rows, at, plan.rules(), pair) }
     }
@@ -273,16 +272,16 @@ fn row_note(plan: Plan, at: Size, status: Status) -> Text {
   proved require is_fair_status(status, plan, at)
 
   claim is_fair_note(result, plan, at)
-  claim if status is :dead_end { result == "can't be completed" }
-  claim if status is :not_checked { result == "not checked" }
+  claim if status is :no_coverage(:dead_end) { result == "can't be completed" }
+  claim if status is :no_coverage(:not_checked) { result == "not checked" }
 
   is_partial = plan.rules().has_fillable_blank(plan.rows[at])
   match status {
-    :forbidden(pair) => "forbidden: {plan.describe(pair)}"
-    :dead_end => "can't be completed"
-    :not_checked => "not checked"
+    :no_coverage(:forbidden(pair)) => "forbidden: {plan.describe(pair)}"
+    :no_coverage(:dead_end) => "can't be completed"
+    :no_coverage(:not_checked) => "not checked"
     :redundant => if is_partial { "partial and redundant" } else { "redundant" }
-    :no_pairs | :kept | :needed => if is_partial { "partial" } else { "" }
+    :no_pairs | :needed | :record | :holds_suspect => if is_partial { "partial" } else { "" }
   }
 }
 

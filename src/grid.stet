@@ -111,12 +111,12 @@ fn cell(plan: Plan, at: Size, column: Column, has_cursor: Bool) {
 
 fn status(plan: Plan, row: RowReport, width: Size) {
   (text, style) = match row.status {
-    :forbidden(pair) => ("forbidden: {short_name(plan, pair)}", problem_style)
-    :dead_end => ("can't be completed", problem_style)
-    :not_checked => ("not checked", problem_style)
+    :no_coverage(:forbidden(pair)) => ("forbidden: {short_name(plan, pair)}", problem_style)
+    :no_coverage(:dead_end) => ("can't be completed", problem_style)
+    :no_coverage(:not_checked) => ("not checked", problem_style)
     :no_pairs => ("no pairs yet", ui.theme().muted)
     :redundant => ("redundant", Style { color: :yellow })
-    :kept => ("none of its own", ui.theme().muted)
+    :record | :holds_suspect => ("none of its own", ui.theme().muted)
     :needed => (own_pairs(plan, row, width), Style {})
   }
 

@@ -2,6 +2,8 @@
 import extra/term_ui as ui
 import ./document { Document }
 import ./notice { problem_style }
+import ./plan { Plan }
+import ./verdict { Reason }
 
 const panel_lines = 3
 
@@ -14,6 +16,14 @@ fn describe(document: Document, at: Size, position: Size) -> Text {
   document.plan.describe(document.report.rows[at].own_pairs.key_at(position))
 }
 
+fn explain(reason: Reason, plan: Plan) -> Text {
+  match reason {
+    :forbidden(pair) => "{plan.describe(pair)} is forbidden."
+    :dead_end => "every way to complete it has a forbidden pair."
+    :not_checked => "the search for a way to complete it gave up. Type more of it, or press f."
+  }
+}
+
 // `at` may be the line for a new row.
 pub fn show_panel(document: Document, at: Size) {
   height = ui.Length.fixed(panel_lines + 2)
@@ -23,22 +33,13 @@ pub fn show_panel(document: Document, at: Size) {
 
   if row.own_pairs.is_empty() {
     return ui.panel("Row {at + 1}", height: height, () => match row.status {
-      :forbidden(pair) => ui.text(
-        "It earns no coverage, since {document.plan.describe(pair)} is forbidden.",
-        style: problem_style,
-      )
-      :dead_end => ui.text(
-        "It earns no coverage, since every way to complete it has a forbidden pair.",
-        style: problem_style,
-      )
-      :not_checked => ui.text(
-        "It earns no coverage, since the search for a way to complete it gave up. Type more of it, or press f.",
+      :no_coverage(reason) => ui.text(
+        "It earns no coverage, since {explain(reason, document.plan.value)}",
         style: problem_style,
       )
       :no_pairs => ui.text("It needs two values to cover a pair.")
-      :kept if document.plan.results[at] is none =>
-        ui.text("Other rows cover its pairs, but it holds a suspect pair.")
-      :kept => ui.text("Other rows cover its pairs, but it's the record of a test.")
+      :record => ui.text("Other rows cover its pairs, but it's the record of a test.")
+      :holds_suspect => ui.text("Other rows cover its pairs, but it holds a suspect pair.")
       :redundant | :needed => ui.text("Deleting it would leave the same pairs covered.")
     })
   }

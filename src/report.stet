@@ -6,7 +6,7 @@ import ./plan { Plan, exists_in }
 import ./rules {
   OutOfSteps, Rules, Search, can_be_completed, can_be_tested, is_allowed_pair, is_whole_test,
 }
-import ./verdict { Verdict, is_fair_verdict }
+import ./verdict { Reason, Verdict, is_fair_verdict }
 
 part proofs/report
 
@@ -15,13 +15,13 @@ part proofs/report
 const max_steps = 3_000_000
 
 pub type Status =
-  | forbidden(Pair)
-  | dead_end     // Its blanks can't be filled without a forbidden pair.
-  | not_checked  // The search gave up on it.
-  | no_pairs     // It has fewer than two values.
-  | redundant
-  | kept  // It has no pairs of its own, but has a result or holds a suspect pair.
+  | no_coverage(Reason)
+  | no_pairs  // It has fewer than two values.
   | needed
+  // The rest have no pairs of their own.
+  | record         // It has a result.
+  | holds_suspect  // It has none, but holds a suspect pair.
+  | redundant
 
 pub data RowReport { status: Status, own_pairs: Set<Pair> }
 
@@ -91,7 +91,7 @@ pub fn Report.of(plan: Plan) -> Report {
 
   // Each row that has a forbidden pair is flagged, and no other.
   claim every at, row in result.rows {
-    (row.status is :forbidden(_)) == not is_allowed(plan.rows[at], plan.forbidden)
+    (row.status is :no_coverage(:forbidden(_))) == not is_allowed(plan.rows[at], plan.forbidden)
   }
 
   // No pair that's left to test is missing from the list, and no other pair is in it.
@@ -104,24 +104,22 @@ pub fn Report.of(plan: Plan) -> Report {
 
   // No way to fill the blanks of a row that's called a dead end gives a test that could be run.
   claim every at, row in result.rows {
-    if row.status is :dead_end { not can_be_completed(plan.rows[at], plan.rules()) }
+    if row.status is :no_coverage(:dead_end) { not can_be_completed(plan.rows[at], plan.rules()) }
   }
 
   // Every row that can't be run has a label that says so, or says that it wasn't checked.
   claim every at, row in result.rows {
-    row.status is :forbidden(_) | :dead_end | :not_checked
-      or can_be_completed(plan.rows[at], plan.rules())
+    row.status is :no_coverage(_) or can_be_completed(plan.rows[at], plan.rules())
   }
 
   // Just the rows that have such a label earn nothing.
   claim every at, row in result.rows {
-    (row.status is :forbidden(_) | :dead_end | :not_checked)
-      == (Verdict.of(plan.rows[at], plan.rules()) is not :runnable)
+    (row.status is :no_coverage(_)) == (Verdict.of(plan.rows[at], plan.rules()) is not :runnable)
   }
 
   // A whole test is never left unchecked.
   claim every at, row in result.rows {
-    if row.status is :not_checked { not is_whole_test(plan.rows[at], plan.rules()) }
+    if row.status is :no_coverage(:not_checked) { not is_whole_test(plan.rows[at], plan.rules()) }
   }
 
   // Unless the search stopped early, no impossible pair is missed.
@@ -216,12 +214,11 @@ pub proof fn full_count_leaves_nothing(plan: Plan, pair: Pair) {
 fn status_of(plan: Plan, at: Size, measured: Coverage, found: Findings) -> Status {
   row = plan.rows[at]
   match measured.verdicts[at] {
-    :forbidden(pair) => :forbidden(pair)
-    :dead_end => :dead_end
-    :not_checked => :not_checked
+    :no_coverage(reason) => :no_coverage(reason)
     :runnable if row.count(cell => cell is not :blank) < 2 => :no_pairs
     :runnable if not measured.is_redundant(at) => :needed
-    :runnable if plan.results[at] is not none or pairs.has_any_pair(row, found.suspects) => :kept
+    :runnable if plan.results[at] is not none => :record
+    :runnable if pairs.has_any_pair(row, found.suspects) => :holds_suspect
     :runnable => :redundant
   }
 }

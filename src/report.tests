@@ -5,7 +5,13 @@ fn statuses(plan: Plan) -> List<Status> { Report.of(plan).rows.map(row => row.st
 
 test "each row has a status" {
   plan = client(["AAA", "BAA", "AA_", "_B_", "BB_"], forbidden: ["B_A", "_BB"])
-  expect statuses(plan) == [:needed, :forbidden(pair("B_A")), :redundant, :no_pairs, :dead_end]
+  expect statuses(plan) == [
+    :needed,
+    :no_coverage(:forbidden(pair("B_A"))),
+    :redundant,
+    :no_pairs,
+    :no_coverage(:dead_end),
+  ]
 }
 
 test "the total leaves out forbidden pairs" {
@@ -36,7 +42,7 @@ test "the labels agree with a list of every whole test" (seed: u64) {
     == report.uncovered.filter(both => not wholes.any(whole => pairs.has_pair(whole, both)))
   for at, row in report.rows {
     is_stuck = helpers.all_completions(plan.rows[at], plan.rules()).is_empty()
-    expect (row.status is :dead_end | :forbidden(_)) == is_stuck
+    expect (row.status is :no_coverage(:dead_end | :forbidden(_))) == is_stuck
   }
 }
 
@@ -61,7 +67,7 @@ test "fifty rows that the search gives up on earn nothing, and cost an easy row 
       == if at == easy {
         RowReport { status: :needed, own_pairs: pair_set(["A___________M"]) }
       } else {
-        RowReport { status: :not_checked, own_pairs: Set() }
+        RowReport { status: :no_coverage(:not_checked), own_pairs: Set() }
       }
   }
 }
@@ -70,7 +76,7 @@ test "a row isn't called redundant if it has a result or holds a suspect pair" {
   plan = client(["AAA", "AAA", "AA_", "BBB", "BBB", "BB_"])
   expect statuses(plan).all(status => status is :redundant)
   expect statuses(helpers.with_results(plan, "y__n"))
-    == [:kept, :redundant, :redundant, :kept, :kept, :kept]
+    == [:record, :redundant, :redundant, :record, :holds_suspect, :holds_suspect]
 }
 
 test "results change no coverage, no row's own pairs, no total and no filling" (seed: u64) {

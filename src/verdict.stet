@@ -12,15 +12,19 @@ const max_steps = 300_000
 
 pub type Verdict =
   | runnable  // It's a whole test, or can be completed to one.
+  | no_coverage(Reason)
+
+// Why a row earns no coverage.
+pub type Reason =
   | forbidden(Pair)
   | dead_end     // Its blanks can't be filled without a forbidden pair.
   | not_checked  // The search gave up.
 
 // The verdict is true of the row, and a whole test is always runnable.
 pub spec fn is_fair_verdict(given: Verdict, row: Row, rules: Rules) -> Bool {
-  (given is :forbidden(_)) == not is_allowed(row, rules.forbidden)
+  (given is :no_coverage(:forbidden(_))) == not is_allowed(row, rules.forbidden)
     and (if given is :runnable and is_partial_row(row, rules) { can_be_completed(row, rules) })
-    and (if given is :dead_end { not can_be_completed(row, rules) })
+    and (if given is :no_coverage(:dead_end) { not can_be_completed(row, rules) })
     and if is_whole_test(row, rules) { given is :runnable }
 }
 
@@ -41,7 +45,10 @@ fn judge(row: Row, unused: Search) -> Verdict {
   claim is_fair_verdict(result, row, unused.rules)
 
   rules = unused.rules
-  if pairs.forbidden_pair_in(row, rules.forbidden) is some(pair) { return :forbidden(pair) }
+  if pairs.forbidden_pair_in(row, rules.forbidden) is some(pair) {
+    return :no_coverage(:forbidden(pair))
+  }
+
   if row.size == rules.sizes.size and not rules.has_fillable_blank(row) {
     proof full_rows_are_whole(row, rules)
     return :runnable
@@ -49,8 +56,8 @@ fn judge(row: Row, unused: Search) -> Verdict {
 
   var search = copy unused
   can_complete = search.can_complete(pairs.values_in(row)) catch OutOfSteps(_) {
-    return :not_checked
+    return :no_coverage(:not_checked)
   }
 
-  if can_complete { :runnable } else { :dead_end }
+  if can_complete { :runnable } else { :no_coverage(:dead_end) }
 }

@@ -3,8 +3,8 @@ import ./helpers { row }
 
 test "the search gives up on a hard row, but not on an easy one or a whole one" {
   rules = helpers.pigeonholes_with_spare()
-  expect Verdict.of(row("A___________B"), rules) is :not_checked
-  expect Verdict.of(row("ACDEFGHI____B"), rules) is :dead_end
+  expect Verdict.of(row("A___________B"), rules) is :no_coverage(:not_checked)
+  expect Verdict.of(row("ACDEFGHI____B"), rules) is :no_coverage(:dead_end)
   expect Verdict.of(row(each("A___________M", "ABCDEFGHIJKLM")), rules) is :runnable
 }
 
