@@ -15,9 +15,7 @@ proof fn covered_pairs_can_be_run(plan: Plan, verdicts: [Verdict]) {
   require every at, row in plan.rows { is_fair_verdict(verdicts[at], row, plan.rules()) }
 
   claim every pair: Pair {
-    if is_covered(plan.rows, plan.rules(), pair) {
-      any row in plan.rows { holds(row, pair) and can_be_completed(row, plan.rules()) }
-    }
+    if is_covered(plan.rows, plan.rules(), pair) { is_in_a_runnable_row(pair, plan) }
   }
 }
 
