@@ -193,6 +193,24 @@ pub spec fn outlives_value(was: Value, now: Value, removed: Value) -> Bool {
       == if now.setting == removed.setting { former(now.index, removed.index) } else { now.index }
 }
 
+// What deleting a value and replacing it have in common. They differ only in the rows' cells.
+pub spec fn loses_just_the_value(before: Plan, after: Plan, removed: Value) -> Bool {
+  // Only its own name goes.
+  after.settings.size == before.settings.size
+    and (every at, was in before.settings {
+      after.settings[at].name == was.name
+        and after.settings[at].values
+          == if at == removed.setting { was.values.without(removed.index) } else { was.values }
+    })
+    // Two values that are left are forbidden together just if they were before.
+    and every now: Pair {
+      after.forbidden.has(now) == any was in before.forbidden {
+        outlives_value(was.first, now.first, removed)
+          and outlives_value(was.second, now.second, removed)
+      }
+    }
+}
+
 // Its cells and its forbidden pairs go with it.
 pub fn Plan.remove_setting(edit self, setting: Size) {
   require setting < @settings.size
@@ -222,13 +240,7 @@ pub fn Plan.remove_setting(edit self, setting: Size) {
 pub fn Plan.remove_value(edit self, removed: Value) {
   require @has_value(removed)
 
-  // Only its own name goes.
-  claim @settings.size == old @settings.size
-  claim every at, was in old @settings {
-    @settings[at].name == was.name
-      and @settings[at].values
-        == if at == removed.setting { was.values.without(removed.index) } else { was.values }
-  }
+  claim loses_just_the_value(old self, self, removed)
 
   // Every other cell shows the name that it did, and is still typed or still filled.
   claim @rows.size == old @rows.size and @results == old @results
@@ -241,14 +253,6 @@ pub fn Plan.remove_value(edit self, removed: Value) {
           and name_in(@rows[at][setting], @settings[setting])
             == name_in(was, (old @settings)[setting])
       }
-    }
-  }
-
-  // Two values that are left are forbidden together just if they were before.
-  claim every now: Pair {
-    @forbidden.has(now) == any was in old @forbidden {
-      outlives_value(was.first, now.first, removed)
-        and outlives_value(was.second, now.second, removed)
     }
   }
 
@@ -274,13 +278,7 @@ pub fn Plan.replace_value(edit self, retired: Value, successor: Value) {
   require @has_value(retired) and @has_value(successor)
   require successor.setting == retired.setting and successor != retired
 
-  // Only the retired value's name goes.
-  claim @settings.size == old @settings.size
-  claim every at, was in old @settings {
-    @settings[at].name == was.name
-      and @settings[at].values
-        == if at == retired.setting { was.values.without(retired.index) } else { was.values }
-  }
+  claim loses_just_the_value(old self, self, retired)
 
   // Its cells show the successor's name, and every other cell shows the name that it did. Each is
   // in the same row, and is still typed or still filled.
@@ -306,14 +304,6 @@ pub fn Plan.replace_value(edit self, retired: Value, successor: Value) {
         name_in(@rows[at][value.setting], @settings[value.setting])
           == name_in((old @rows)[at][value.setting], (old @settings)[value.setting])
       }
-    }
-  }
-
-  // Two values that are left are forbidden together just if they were before.
-  claim every now: Pair {
-    @forbidden.has(now) == any was in old @forbidden {
-      outlives_value(was.first, now.first, retired)
-        and outlives_value(was.second, now.second, retired)
     }
   }
 
