@@ -26,7 +26,9 @@ pub fn Document.new(take plan: Plan) -> Document {
 }
 
 // Makes one step for undo. A change that fails, or that makes no difference, leaves no trace.
-pub fn Document.change<E>(edit self, make_change: fn(edit Plan) fails E) {
+// Returns whether it made a difference.
+pub fn Document.change<E>(edit self, make_change: fn(edit Plan) fails E) -> ignorable Bool {
+  claim if succeeds { result == (@plan.value != old @plan.value) }
   claim if fails { identical(self, old self) }
   claim if @plan.value == old @plan.value {
     identical(self, old self)
@@ -36,10 +38,11 @@ pub fn Document.change<E>(edit self, make_change: fn(edit Plan) fails E) {
 
   var next = copy @plan.value
   make_change(edit next)
-  if next == @plan.value { return }
+  if next == @plan.value { return false }
   @past.push(@plan)
   @future.clear()
   @show(Frozen.of(next))
+  true
 }
 
 // Both have the same plans in their history, and `later` shows the next one.

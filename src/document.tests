@@ -2,7 +2,7 @@ import ./helpers { client }
 
 test "undo and redo bring back the plan and its report" {
   var document = Document.new(client(["AAA"]))
-  document.change((edit plan) => plan.remove_row(0))
+  expect document.change((edit plan) => plan.remove_row(0))
   expect document.report.covered_count == 0
   expect document.undo() and not document.undo()
   expect document.plan.value == client(["AAA"]) and document.report.covered_count == 3
@@ -20,7 +20,7 @@ test "a new change drops what could be redone" {
 
 test "a change that fails halfway, or does nothing, leaves no trace" {
   var document = Document.new(client(["AAA"]))
-  document.change((edit plan) => plan.clear_filled_cells(0))
+  expect not document.change((edit plan) => plan.clear_filled_cells(0))
   expect document.change((edit plan) => {
     plan.add_row()
     plan.add_setting("")

@@ -121,8 +121,7 @@ fn fill_row(edit cursor: Cursor, edit document: Document) -> Notice {
   at = cursor.row
   is_new = at == document.plan.rows.size
   before = document.report
-  revision = document.revision
-  change_row(edit document, cursor, (edit plan) => {
+  is_changed = change_row(edit document, cursor, (edit plan) => {
     plan.fill_row(at)
     if is_new and not before.uncovered.any(pair => pairs.has_pair(plan.rows[at], pair)) {
       fail NothingToGain {}
@@ -138,7 +137,7 @@ fn fill_row(edit cursor: Cursor, edit document: Document) -> Notice {
     }
   }
 
-  if document.revision == revision { return :refused("Row {at + 1} has no cell left to fill.") }
+  if not is_changed { return :refused("Row {at + 1} has no cell left to fill.") }
   if is_new { cursor.row += 1 }
   gained = document.report.covered_count - before.covered_count
   :done("Filled row {at + 1}, which covers {gained.with_noun("more pair", "more pairs")}.")
@@ -148,8 +147,13 @@ fn row_at(plan: Plan, cursor: Cursor) -> Row {
   plan.rows.get(cursor.row) else pairs.blank_row(plan.settings.size)
 }
 
-// If the cursor is on the line for a new row, this adds the row first.
-fn change_row<E>(edit document: Document, cursor: Cursor, make_change: fn(edit Plan) fails E) {
+// If the cursor is on the line for a new row, this adds the row first. Returns whether anything
+// changed.
+fn change_row<E>(
+  edit document: Document,
+  cursor: Cursor,
+  make_change: fn(edit Plan) fails E,
+) -> ignorable Bool {
   document.change((edit plan) => {
     if cursor.row == plan.rows.size { plan.add_row() }
     make_change(edit plan)

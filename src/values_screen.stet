@@ -164,31 +164,33 @@ fn answer(prompt: Prompt, edit state: State, edit document: Document, edit notic
   state.prompt = none
   if prompt.typed.is_empty() { return }
 
-  revision = document.revision
-  document.change((edit plan) => match prompt.question {
-    :new_setting => plan.add_setting(prompt.typed)
-    :new_value(setting) => plan.add_value(setting, prompt.typed)
-    :new_name(:setting(setting)) => plan.rename_setting(setting, prompt.typed)
-    :new_name(:value(value)) => plan.rename_value(value, prompt.typed)
-  }) catch problem {
+  is_changed = document.change((edit plan) => prompt.apply_to(edit plan)) catch problem {
     state.prompt = Prompt { ..prompt, problem: "Sorry, {problem.message}." }
     return
   }
 
-  if prompt.question is :new_name(:value(value)) and document.revision != revision {
-    notice = warn_of_results(document.plan.value, value)
+  plan = document.plan.value
+  match prompt.question {
+    :new_setting => state.ask_for_next_value(plan.settings.size - 1, plan)
+    :new_value(setting) => state.ask_for_next_value(setting, plan)
+    :new_name(:value(value)) => if is_changed { notice = warn_of_results(plan, value) }
+    :new_name(:setting(_)) => {}
   }
+}
 
-  // Values come in lists, so it goes on asking for them.
-  setting = match prompt.question {
-    :new_setting => document.plan.settings.size - 1
-    :new_value(setting) => setting
-    :new_name(_) => return
+fn Prompt.apply_to(self, edit plan: Plan) {
+  match @question {
+    :new_setting => plan.add_setting(@typed)
+    :new_value(setting) => plan.add_value(setting, @typed)
+    :new_name(:setting(setting)) => plan.rename_setting(setting, @typed)
+    :new_name(:value(value)) => plan.rename_value(value, @typed)
   }
+}
 
-  state.prompt = Prompt { question: :new_value(setting) }
-  state.selected =
-    entries_of(document.plan.value).count(entry => entry.setting_index() <= setting) - 1
+// Values come in lists, so it goes on asking for them, with the setting's last line selected.
+fn State.ask_for_next_value(edit self, setting: Size, plan: Plan) {
+  @prompt = Prompt { question: :new_value(setting) }
+  @selected = entries_of(plan).count(entry => entry.setting_index() <= setting) - 1
 }
 
 // Renaming is for typos, so the new name takes over the old one's results.
