@@ -1,6 +1,7 @@
 // Spells out what the selected row adds, since the table has room for only a few pairs.
 import extra/term_ui as ui
 import ./document { Document }
+import ./navigation { DialogState }
 import ./notice { problem_style }
 import ./plan { Plan }
 import ./verdict { Reason }
@@ -54,15 +55,14 @@ pub fn show_panel(document: Document, at: Size) {
   })
 }
 
-// Returns false when it's closed.
-pub fn show_dialog(document: Document, at: Size) -> Bool {
-  var is_open = true
+pub fn show_dialog(document: Document, at: Size) -> DialogState {
+  var state = DialogState.open
   ui.dialog("own pairs", title(document, at), width: :percent(90), height: :percent(80), () => {
     count = document.report.rows[at].own_pairs.size
     ui.scroll_list("pairs", count, position => ui.text(describe(document, at, position)))
-    if ui.is_pressed(:escape, help: "close") or ui.is_pressed(:char('p')) { is_open = false }
+    if ui.is_pressed(:escape, help: "close") or ui.is_pressed(:char('p')) { state = :closed }
     ui.key_help()
   })
 
-  is_open
+  state
 }

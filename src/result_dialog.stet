@@ -2,13 +2,13 @@
 import extra/term_ui as ui
 import extra/tui { Run, Style }
 import ./document { Document }
+import ./navigation { DialogState }
 import ./notice { Notice }
 import ./plan { NotWhole, Result }
 
-// Returns false when it's closed.
-pub fn show(edit document: Document, at: Size, edit notice: Notice) -> Bool {
+pub fn show(edit document: Document, at: Size, edit notice: Notice) -> DialogState {
   title = "Row {at + 1}, {document.plan.results[at]?.name else "not run"}"
-  var is_open = true
+  var state = DialogState.open
   ui.dialog("result", title, width: :percent(90), height: :percent(80), () => {
     plan = document.plan
     ui.scroll_list("cells", plan.settings.size, setting => ui.styled_text([
@@ -17,23 +17,23 @@ pub fn show(edit document: Document, at: Size, edit notice: Notice) -> Bool {
     ]))
 
     if ui.is_pressed(:char('y'), help: "passed") {
-      (notice, is_open) = (mark(edit document, at, :passed), false)
+      (notice, state) = (mark(edit document, at, :passed), :closed)
     }
 
     if ui.is_pressed(:char('n'), help: "failed") {
-      (notice, is_open) = (mark(edit document, at, :failed), false)
+      (notice, state) = (mark(edit document, at, :failed), :closed)
     }
 
     if ui.is_pressed(:char('x'), help: "clear") {
       document.change((edit next) => next.clear_result(at))
-      (notice, is_open) = (:done("Row {at + 1} has no result now."), false)
+      (notice, state) = (:done("Row {at + 1} has no result now."), :closed)
     }
 
-    if ui.is_pressed(:escape, help: "close") { is_open = false }
+    if ui.is_pressed(:escape, help: "close") { state = :closed }
     ui.key_help()
   })
 
-  is_open
+  state
 }
 
 fn mark(edit document: Document, at: Size, given: Result) -> Notice {

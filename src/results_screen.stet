@@ -3,6 +3,7 @@ import extra/term_ui as ui
 import extra/tui { Run }
 import ./document { Document }
 import ./findings { Failure }
+import ./navigation { NextScreen }
 import ./notice { Notice, problem_style }
 import ./pairs { Pair }
 import ./plan { Result, Retest }
@@ -15,8 +16,7 @@ pub type State { selected: Size = 0 }
 
 pub fn State.new() -> State { State {} }
 
-// Returns true if the tester has just added a row, which is then the last.
-pub fn show(edit state: State, edit document: Document, edit notice: Notice) -> Bool {
+pub fn show(edit state: State, edit document: Document, edit notice: Notice) -> NextScreen {
   ui.text(" Tests: {count_tests(document.plan.results)}")
   ui.text(" Pairs: {count_pairs(document.report)}")
   show_suspects(edit state, document)
@@ -24,11 +24,11 @@ pub fn show(edit state: State, edit document: Document, edit notice: Notice) -> 
 
   report = document.report
   if report.findings.suspects.is_empty() or not ui.is_pressed(:enter, help: "retest it") {
-    return false
+    return :same
   }
 
   notice = retest(edit document, report.findings.suspects.key_at(state.selected))
-  true
+  :tests(document.plan.rows.size - 1)
 }
 
 fn retest(edit document: Document, pair: Pair) -> Notice {

@@ -3,6 +3,7 @@ import extra/term_ui as ui
 import ./document { Document }
 import ./fill { Refusal }
 import ./grid { Cursor }
+import ./navigation { DialogState }
 import ./notice { Notice }
 import ./own_pairs
 import ./pairs { Cell, Row }
@@ -11,12 +12,10 @@ import ./plan { Plan }
 import ./result_dialog
 import ./rules { OutOfSteps }
 
-pub type State {
-  cursor: Cursor = Cursor {},
-  picker: Picker? = none,
-  is_listing_pairs: Bool = false,
-  is_marking: Bool = false,
-}
+// Each is about the row that has the cursor.
+type Dialog = picker(Picker) | own_pairs | result
+
+pub type State { cursor: Cursor = Cursor {}, dialog: Dialog? = none }
 
 pub fn State.new() -> State { State {} }
 
@@ -44,14 +43,19 @@ pub fn show(edit state: State, edit document: Document, edit notice: Notice) {
 
   if state.cursor.row < document.plan.rows.size { row_keys(edit state, edit document, edit notice) }
 
-  show_picker(edit state, edit document)
-  if state.is_listing_pairs {
-    state.is_listing_pairs = own_pairs.show_dialog(document, state.cursor.row)
+  show_dialog(edit state, edit document, edit notice)
+}
+
+fn show_dialog(edit state: State, edit document: Document, edit notice: Notice) {
+  cursor = state.cursor
+  edit dialog = state.dialog else return
+  shown = match edit dialog {
+    :picker(picker) => show_picker(edit picker, cursor, edit document)
+    :own_pairs => own_pairs.show_dialog(document, cursor.row)
+    :result => result_dialog.show(edit document, cursor.row, edit notice)
   }
 
-  if state.is_marking {
-    state.is_marking = result_dialog.show(edit document, state.cursor.row, edit notice)
-  }
+  if shown is :closed { state.dialog = none }
 }
 
 // The ways to change a row's cells.
@@ -92,7 +96,7 @@ fn choose_value(asked: Edit, edit state: State, edit document: Document, edit no
   if setting.values.is_empty() {
     notice = :refused("{setting.name} has no values. Press 1 to add them.")
   } else if asked is :choose {
-    state.picker = Picker { selected: current else 0 }
+    state.dialog = :picker(Picker { selected: current else 0 })
   } else {
     next = if current is some(index) { (index + 1) % setting.values.size } else { 0 }
     set_cell(edit document, cursor, :typed(next))
@@ -101,9 +105,9 @@ fn choose_value(asked: Edit, edit state: State, edit document: Document, edit no
 
 fn row_keys(edit state: State, edit document: Document, edit notice: Notice) {
   cursor = state.cursor
-  if ui.is_pressed(:char('p'), help: "pairs") { state.is_listing_pairs = true }
+  if ui.is_pressed(:char('p'), help: "pairs") { state.dialog = :own_pairs }
   if ui.is_pressed(:char('d'), help: "delete") { notice = delete_row(edit document, cursor.row) }
-  if ui.is_pressed(:char('r'), help: "result") { state.is_marking = true }
+  if ui.is_pressed(:char('r'), help: "result") { state.dialog = :result }
 }
 
 fn delete_row(edit document: Document, at: Size) -> Notice {
@@ -164,13 +168,11 @@ fn set_cell(edit document: Document, cursor: Cursor, cell: Cell) {
   change_row(edit document, cursor, (edit plan) => plan.set_cell(cursor.row, cursor.setting, cell))
 }
 
-fn show_picker(edit state: State, edit document: Document) {
-  var picker = state.picker else return
-  cursor = state.cursor
+fn show_picker(edit picker: Picker, cursor: Cursor, edit document: Document) -> DialogState {
   title = "{document.plan.settings[cursor.setting].name} for row {cursor.row + 1}"
   outcome = picker.show(title, choices_at(document.plan.value, cursor))
-  state.picker = if outcome is :open { picker } else { none }
   if outcome is :chosen(index) { set_cell(edit document, cursor, :typed(index)) }
+  if outcome is :open { :open } else { :closed }
 }
 
 // A value that makes a forbidden pair can still be chosen, since the other cell may be the next to

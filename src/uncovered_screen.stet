@@ -2,14 +2,14 @@
 import extra/term_ui as ui
 import extra/tui { Run }
 import ./document { Document }
+import ./navigation { NextScreen }
 import ./notice { Notice, problem_style }
 
 pub type State { selected: Size = 0 }
 
 pub fn State.new() -> State { State {} }
 
-// Returns true if the tester has just added a row, which is then the last.
-pub fn show(edit state: State, edit document: Document, edit notice: Notice) -> Bool {
+pub fn show(edit state: State, edit document: Document, edit notice: Notice) -> NextScreen {
   report = document.report
   count = report.uncovered.size
   var title = count.with_noun("uncovered pair", "uncovered pairs")
@@ -34,13 +34,13 @@ pub fn show(edit state: State, edit document: Document, edit notice: Notice) -> 
     }
   })
 
-  if count == 0 or not ui.is_pressed(:enter, help: "start a row with it") { return false }
+  if count == 0 or not ui.is_pressed(:enter, help: "start a row with it") { return :same }
   pair = report.uncovered.key_at(state.selected)
   if report.impossible.has(pair) {
     notice = :refused("Every whole test with those two values has a forbidden pair.")
-    return false
+    return :same
   }
 
   document.change((edit plan) => plan.add_row_with(pair))
-  true
+  :tests(document.plan.rows.size - 1)
 }

@@ -3,6 +3,7 @@ import extra/term_ui as ui
 import extra/tui { Style }
 import ./app { App, Screen }
 import ./forbidden_screen
+import ./navigation { NextScreen }
 import ./results_screen
 import ./tests_screen
 import ./uncovered_screen
@@ -16,25 +17,27 @@ pub fn show(edit app: App) {
   })
 
   header(edit app)
-  var has_new_row = false
-  match app.screen {
-    :values => values_screen.show(edit app.values, edit app.document, edit app.notice)
-    :forbidden => forbidden_screen.show(edit app.forbidden, edit app.document, edit app.notice)
-    :tests => tests_screen.show(edit app.tests, edit app.document, edit app.notice)
-    :uncovered =>
-      has_new_row = uncovered_screen.show(edit app.uncovered, edit app.document, edit app.notice)
-    :results =>
-      has_new_row = results_screen.show(edit app.results, edit app.document, edit app.notice)
-  }
-
-  if has_new_row {
+  if show_screen(edit app) is :tests(added_row) {
     app.screen = :tests
-    app.tests.select_row(app.document.plan.rows.size - 1)
+    app.tests.select_row(added_row)
   }
 
   shared_keys(edit app)
   app.notice.show()
   ui.key_help()
+}
+
+fn show_screen(edit app: App) -> NextScreen {
+  match app.screen {
+    :values => values_screen.show(edit app.values, edit app.document, edit app.notice)
+    :forbidden => forbidden_screen.show(edit app.forbidden, edit app.document, edit app.notice)
+    :tests => tests_screen.show(edit app.tests, edit app.document, edit app.notice)
+    :uncovered =>
+      return uncovered_screen.show(edit app.uncovered, edit app.document, edit app.notice)
+    :results => return results_screen.show(edit app.results, edit app.document, edit app.notice)
+  }
+
+  :same
 }
 
 // The total gets a line of its own if it doesn't fit beside the screens' names.
