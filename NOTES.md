@@ -28,9 +28,6 @@
 - Filling keeps the cells that it filled earlier, and choosing a value in one makes it typed. Filling the `new` line adds no row unless that covers a new pair.
 - Filling may refuse a row as one that can't be completed while its label still says "not checked".
 - A row that has a forbidden pair, can't be completed, is not checked or has fewer than two values is labeled with the first of those that applies, and not as redundant.
-- Two equal rows can both be redundant, and deleting one makes the other needed. So delete one at a time.
-- Undo goes back to the start of this run, and no further.
-- Forbidden pairs can pose a puzzle that would take years to solve. So filling gives up within about a second, and says so. The search for impossible pairs stops sooner.
 - The total takes a line of its own, above the screens' names, when it doesn't fit beside them.
 
 **Results**
@@ -41,7 +38,6 @@
 
 **The files**
 - The export has a note on each row that's forbidden, can't be completed, is not checked, or is partial or redundant. A blank under a setting that has no values doesn't make a row partial. Its tests always end with a Result column, and its third table's last heading is always just "Note". It replaces the last export.
-- The export puts a `'` in front of a name that a spreadsheet would run, or change as a number, such as `=1` or `1.10`. It can also put one inside a name, after a comma or a semicolon, as in `Hindi,'+English`.
 - A saved row's `"result"` is `"passed"` or `"failed"`, or is left out. Anything else, even `null`, makes the file unreadable. A saved row needn't be whole to have one.
 - The table is also saved before Ctrl-Z and at exit. A signal, or closing the terminal, drops the keys that are still waiting.
 - A failed save is shown and tried again. If it still fails at exit, the table is printed, and the exit code is 1, unless a signal stopped the program, which then ends by that signal.

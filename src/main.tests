@@ -1,12 +1,34 @@
 // Starting, stopping and exporting, with the real main on a simulated machine. Saving is tested in
 // the same way in autosave.tests and folder.tests, and keys with Alt in keyboard.tests.
 import server/scenarios { main_host, read_file, start_command, write_file }
-import ./driver { down }
+import ./driver { down, lines_of }
 import ./machine { leave_full_screen, press, saved_settings, screen, start, table_path }
 import ./helpers
 
 // Runs the scene on a machine that has the program, which the scene has to start.
 pub fn run_scene(scene: fn()) { scenarios.run(main, autostart: false, scene) }
+
+test "the first table in README.md goes as it says" with scenarios {
+  run_scene(() => {
+    app = start()
+    app.type_text("sDevice\rPixel\riPhone\r\rsLanguage\rTelugu\rHindi\r\r")
+    press(app, "sPayment\rUPI\rCard\r\r", " 0 of 12 pairs covered")
+    press(app, "2aiphone\rupi\r", " 0 of 11 pairs covered")
+    press(app, "3 f", "Filled row 1, which covers 3 more pairs.")
+    press(app, "{down}ffff", " 11 of 11 pairs covered")
+    expect lines_of(screen(app))[2..8] == [
+      "# Device Language Payment Pairs only it covers",
+      "1 Pixel ~Telugu ~Card 1: Pixel+Card",
+      "2 ~Pixel ~Hindi ~UPI 2: Pixel+Hindi, Hindi+UPI",
+      "3 ~iPhone ~Telugu ~Card 1: iPhone+Telugu",
+      "4 ~iPhone ~Hindi ~Card 2: iPhone+Hindi, Hindi+Card",
+      "5 ~Pixel ~Telugu ~UPI 1: Telugu+UPI",
+    ]
+    press(app, "e", "Exported 5 tests and 0 uncovered pairs to acme/export.csv.")
+    app.type_text("q")
+    expect app.wait_for_exit(1s) == 0
+  })
+}
 
 // ## Starting
 
