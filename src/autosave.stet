@@ -135,6 +135,9 @@ pub fn during(path: Path, screen: concurrent fn() -> ui.Ending) -> ui.Ending {
 
 // After a failure the tester can go on working, and the save is tried again.
 fn keep_saving(path: Path) {
+  // However it comes to end, it tries a last save.
+  claim Saver.finish called
+
   var saver = Autosave.take_saver() else panic("only one thread saves")
   loop {
     _ = exchange_changed.wait_until(forever, () => {
@@ -148,12 +151,10 @@ fn keep_saving(path: Path) {
     _ = exchange_changed.wait_until(save_interval, () => Autosave.is_closed())
   }
 
-  // After a signal, the program may be killed while it waits to leave the screen. If it does leave,
-  // main tries this again, and reports a failure.
-  if tasks.is_canceled() {
-    as_cleanup(() => saver.finish(path, Autosave.latest())) catch _ {}
-  }
-
+  // The program may be killed while it waits to leave the screen. If it does leave, main tries this
+  // again, and reports a failure. It can't be kept for signals: the screen may close for a signal
+  // before this thread has been canceled.
+  as_cleanup(() => saver.finish(path, Autosave.latest())) catch _ {}
   Autosave.put_back_saver(saver)
 }
 

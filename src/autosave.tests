@@ -1,5 +1,6 @@
 // When the table is saved, and what happens when a save fails or is interrupted.
 import sim
+import system
 import server/scenarios { becomes_true, main_host, read_file, start_command }
 import ./driver { clear_box, down }
 import ./helpers { started_client, tested_client }
@@ -135,5 +136,21 @@ test "a change after a panic has taken a key back doesn't pass for the one that 
       seen.push(Autosave.latest().revision)
       document.change((edit plan) => plan.add_row())
     }
+  }
+}
+
+// Main's own last save comes after it has left the screen, which a stalled terminal can prevent.
+test "a change that comes just before the screen closes is saved without main's help" {
+  var document = Document.new(tested_client())
+  with Fs, Disk, FileInfo, FileControl = system.FakeDisk.new() {
+    io.make_folders("acme")
+    with Autosave = Exchange.new(Saver.new(none), document) {
+      document.change((edit plan) => plan.remove_row(0))
+      hand_over(edit document)
+      Autosave.close()
+      keep_saving("acme")
+    }
+
+    expect folder.load("acme").plan == document.plan.value
   }
 }
