@@ -152,8 +152,7 @@ fn keep_saving(path: Path) {
   }
 
   // The program may be killed while it waits to leave the screen. If it does leave, main tries this
-  // again, and reports a failure. It can't be kept for signals: the screen may close for a signal
-  // before this thread has been canceled.
+  // again, and reports a failure.
   as_cleanup(() => saver.finish(path, Autosave.latest())) catch _ {}
   Autosave.put_back_saver(saver)
 }

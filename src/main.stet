@@ -12,6 +12,7 @@ import ./app { App }
 import ./autosave { Autosave, Exchange }
 import ./document { Document }
 import ./folder { Saver }
+import ./held_output { Held, HeldOutput, HoldingWrites }
 import ./keyboard
 import ./notice { Notice }
 import ./plan_file
@@ -55,17 +56,23 @@ fn show(path: Path, edit app: App) {
   autosave.show_warning()
 }
 
+fn run_view(path: Path, screen: terminal.Screen, start: App) -> ui.Ending {
+  var app = copy start
+  options = ui.Options { redraw_on: autosave.warning_changed }
+  with ScreenIo = screen.io(), ScreenIo = HoldingWrites {}, ScreenIo = keyboard.WithAltEscape {} {
+    ui.run(edit app, options, (edit draft, edit provider) => with ui.View = edit provider {
+      show(path, edit draft)
+    })
+  }
+}
+
 // Takes over the terminal, runs the view until it ends, and then puts the terminal back.
 fn run_on_screen(path: Path, start: App) -> ui.Ending {
-  options = ui.Options { redraw_on: autosave.warning_changed }
-  (ending, received) = terminal.full_screen(time_to_stop, screen => autosave.during(path, () => {
-    var app = copy start
-    with ScreenIo = screen.io(), ScreenIo = keyboard.WithAltEscape {} {
-      ui.run(edit app, options, (edit draft, edit provider) => with ui.View = edit provider {
-        show(path, edit draft)
-      })
-    }
-  })) catch e {
+  (ending, received) = terminal.full_screen(time_to_stop, screen => with HeldOutput = Held.new() {
+    view_ending = autosave.during(path, () => run_view(path, screen, start))
+    with ScreenIo = screen.io() { held_output.write_out() }
+    view_ending
+  }) catch e {
     fail Failure { message: "can't use the terminal: {e}" }
   }
 

@@ -13,6 +13,8 @@ import time
 
 from terminal import Program, down
 
+end_of_frame = b"\x1b[?2026l"
+
 values = {
     "Device": ["Pixel 7", "Pixel 8", "iPhone"],
     "Language": ["Telugu", "Hindi"],
@@ -75,6 +77,16 @@ def writes_the_deleted_table_again(stop):
         assert len(program.saved_rows()) == 3
 
 
+def quits_without_writing_before_the_last_save():
+    """Text that's on its way to the terminal can block the save too, though it seldom does."""
+    with Program(table, first_text=end_of_frame) as program:
+        stop_output(program)
+        os.remove(program.table_path)
+        program.press(b"q")
+        time.sleep(1)
+        assert len(program.saved_rows()) == 3
+
+
 def seconds_to_save(rng, stall, action):
     """Makes some changes at any pace, and returns how long the last one took to be saved."""
     with on_the_new_line() as program:
@@ -100,6 +112,8 @@ for action in (signal.SIGTERM, signal.SIGHUP, b"q", b""):
 
 for stop in (signal.SIGTERM, signal.SIGHUP):
     writes_the_deleted_table_again(stop)
+
+quits_without_writing_before_the_last_save()
 
 rng = random.Random(1)
 keys = [b"", b"q", b"\x03", b"\x1a", b"e", b"\x1b"]
